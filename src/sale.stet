@@ -1,0 +1,210 @@
+// One bill, the cards that pay it, and the steps that take it from stage to stage.
+import bytes { Bytes }
+import ./money { Amount, Money }
+
+// The name of a made-up card. It begins with a letter, so a real card's number is never saved.
+pub type Card = Text where is_card_name(it)
+
+fn is_card_name(name: Str) -> Bool {
+  not name.is_empty()
+    and name[0].is_letter()
+    and name.bytes.all(byte => byte.is_letter() or byte.is_digit() or byte == '-')
+}
+
+pub type PartStage =
+  | requested  // The request may have been sent, and has no answer yet.
+  | declined
+  | approved   // The processor is holding the money.
+  | confirmed  // The processor has acknowledged that the money is to be taken.
+  | reversing  // The card may be charged, and mustn't be.
+  | reversed   // The processor has acknowledged the reversal.
+
+// One card's share of a bill.
+pub data Part { card: Card, amount: Amount, stage: PartStage }
+
+// Returns whether this part counts toward the bill.
+pub fn Part.pays(self) -> Bool { @stage is :approved | :confirmed }
+
+pub table SaleStage | is_paid: Bool {
+  open              | false
+  canceled          | false
+  paid              | true
+  printing          | true  // The receipt may or may not have come out.
+  printed           | true
+}
+
+// What can happen to a sale. Each one is saved in the journal.
+pub type Step =
+  | requested(card: Card, amount: Amount)
+  | approved(part: Size)
+  | declined(part: Size)
+  | unanswered(part: Size)
+  | confirmed(part: Size)
+  | reversed(part: Size)
+  | abandoned
+  | printing
+  | printed
+
+pub Step is Bytes
+
+// A message that the processor can't refuse, and that's repeated until it's acknowledged.
+pub type Advice = confirm | reverse
+
+pub type Refusal = more_than_due(Money) | out_of_order
+
+pub Refusal is Shown {
+  fn text(self) -> LogLine {
+    match self {
+      :more_than_due(due) => "only {due} is due"
+      :out_of_order => "the sale isn't at that stage"
+    }
+  }
+}
+
+spec fn share(part: Part) -> Int {
+  if part.stage is :approved | :confirmed { part.amount.units } else { 0 }
+}
+
+pub type Sale {
+  pub readonly total: Amount,
+  pub readonly due: Money,
+  pub readonly parts: List<Part>,
+  pub readonly stage: SaleStage,
+}
+  // The cards never pay more than the bill, and it's paid just when they pay exactly its total.
+  claim @due >= 0 and @due.units + @parts.sum(part => share(part)) == @total.units
+  claim @stage.is_paid == (@due == 0)
+
+  // Nobody pays toward an abandoned bill.
+  claim if @stage is :canceled {
+    every part in @parts { part.stage is :declined | :reversing | :reversed }
+  }
+
+  // No money is taken until the whole bill is paid.
+  claim every part in @parts {
+    if part.stage is :confirmed { @stage.is_paid }
+  }
+
+  // Only the latest card of an open bill can be waiting for an answer.
+  claim every at, part in @parts {
+    if part.stage is :requested {
+      at == @parts.size - 1 and @stage is :open and part.amount <= @due
+    }
+  }
+
+pub fn Sale.new(total: Amount) -> Sale { Sale { total, due: total, parts: [], stage: :open } }
+
+fn Sale.has_part_in(self, at: Size, stage: PartStage) -> Bool {
+  at < @parts.size and @parts[at].stage == stage
+}
+
+fn Sale.is_ready_for(self, step: Step) -> Bool {
+  match step {
+    :requested(_, _) => @stage is :open and @parts.last()?.stage != :requested
+    :approved(at) | :declined(at) | :unanswered(at) => @has_part_in(at, :requested)
+    :confirmed(at) => @stage.is_paid and @has_part_in(at, :approved)
+    :reversed(at) => @has_part_in(at, :reversing)
+    :abandoned => @stage is :open
+    :printing => @stage is :paid
+    :printed => @stage is :printing
+  }
+}
+
+// This is the only way that a sale changes, whether it's live or read back from the journal.
+pub fn Sale.apply(edit self, step: Step) {
+  claim if fails { self == old self }
+
+  // No card is forgotten, and no amount changes.
+  claim @total == old @total and @parts.size >= old @parts.size
+  claim every at, was in old @parts { @parts[at].amount == was.amount }
+
+  // A request with no answer is reversed, and only an acknowledgment ends that.
+  claim if succeeds and step is :unanswered(at) { @parts[at].stage is :reversing }
+  claim every at, was in old @parts {
+    if was.stage is :reversing and step != :reversed(at) { @parts[at].stage is :reversing }
+  }
+
+  // An open bill can always be abandoned, which reverses every part that may have been approved.
+  claim if step is :abandoned and old @stage is :open {
+    succeeds and @stage is :canceled and every at, was in old @parts {
+      if was.stage is :requested | :approved { @parts[at].stage is :reversing }
+    }
+  }
+
+  // Paying and canceling are final, so the processor is never told one thing and then the other.
+  claim if old @stage is :canceled { @stage is :canceled }
+  claim if old @stage.is_paid {
+    @stage.is_paid and every at, was in old @parts { share(@parts[at]) == share(was) }
+  }
+
+  if not @is_ready_for(step) { fail Refusal.out_of_order }
+  match step {
+    :requested(card, amount) => {
+      if amount > @due { fail Refusal.more_than_due(@due) }
+      @parts.push(Part { card, amount, stage: :requested })
+    }
+    :approved(at) => {
+      @parts[at].stage = :approved
+      @due -= @parts[at].amount
+      if @due == 0 { @stage = :paid }
+    }
+    :declined(at) => @parts[at].stage = :declined
+    :unanswered(at) => @parts[at].stage = :reversing
+    :confirmed(at) => @parts[at].stage = :confirmed
+    :reversed(at) => @parts[at].stage = :reversed
+    :abandoned => {
+      @parts = @parts.map(part => part.abandoned())
+      @due = @total
+      @stage = :canceled
+    }
+    :printing => @stage = :printing
+    :printed => @stage = :printed
+  }
+}
+
+fn Part.abandoned(self) -> Part {
+  Part { ..self, stage: if @stage is :requested | :approved { :reversing } else { @stage } }
+}
+
+// Returns what the processor still has to be told about a part.
+pub fn Sale.advice_owed(self, at: Size) -> Advice? {
+  require at < @parts.size
+
+  match @parts[at].stage {
+    :approved => if @stage.is_paid { :confirm } else { none }
+    :reversing => :reverse
+    :requested | :declined | :confirmed | :reversed => none
+  }
+}
+
+// Returns whether the processor may hold money that it hasn't agreed to take or to give back.
+pub fn Sale.is_in_doubt(self) -> Bool {
+  @parts.any(part => part.stage is :requested | :approved | :reversing)
+}
+
+// What a sale that was interrupted needs. A sale that's confirmed also gets any receipt it lacks.
+pub type Recovery =
+  | cancel
+  | confirm
+  | reprint
+  | reverse  // The sale stands, but a card that was tried along the way may be charged.
+
+// Decides what to do with this sale on a restart. Returns none if it's finished.
+pub fn Sale.recovery(self) -> Recovery? {
+  // A customer who has paid never loses the sale, and one who hasn't is never charged or given a
+  // receipt.
+  claim if result is some(recovery) { (recovery is :cancel) == (@due > 0) }
+
+  // A sale is left alone only once every card's fate is agreed, and any receipt is out.
+  claim (result is none)
+    == (@stage is :canceled | :printed
+      and every part in @parts { part.stage is :declined | :confirmed | :reversed })
+
+  if not @stage.is_paid {
+    return if @stage is :open or @is_in_doubt() { :cancel } else { none }
+  }
+
+  if @parts.any(part => part.stage is :approved) { return :confirm }
+  if @stage is not :printed { return :reprint }
+  if @is_in_doubt() { :reverse } else { none }
+}
