@@ -1,0 +1,47 @@
+// What the till and the processor say to each other. Each message is one line of JSON.
+import bytes { Bytes }
+import json { Json }
+import ./money { Amount }
+import ./sale { Advice, Card }
+
+// Names one card's payment for good. Days count from 1. `sale` and `part` are positions, and are
+// shown counting from 1, as in "1-3-2".
+pub data Reference { day: Size, sale: Size, part: Size }
+
+pub Reference is Shown {
+  fn text(self) -> Text { "{@day}-{@sale + 1}-{@part + 1}" }
+}
+
+fn read_position(text: Str) -> Size? { Size.of(i128(try text.parse_digits(10)) - 1) }
+
+pub Reference is FromText {
+  fn read(text: Str) -> Reference? {
+    [day, sale, part] = text.split('-').list() else return none
+    Reference {
+      day: try Size.of(try day.parse_digits(10)),
+      sale: try read_position(sale),
+      part: try read_position(part),
+    }
+  }
+}
+
+test "a reference reads back" (reference: Reference) {
+  expect Reference.read("{reference}") == reference
+}
+
+expect Reference.read("1-0-1") is none
+
+pub type Request =
+  | authorize(Reference, Card, Amount)  // This is never sent twice.
+  | advise(Reference, Advice)
+
+pub Request is Bytes { is_saved = true }
+
+pub type Answer = approved | declined | acknowledged
+
+// A reply has its call's trace number, so a late one isn't taken for the answer to another call.
+pub data Call { trace: Int, request: Request }
+pub data Reply { trace: Int, answer: Answer }
+
+pub Call is Json
+pub Reply is Json
