@@ -1,0 +1,84 @@
+// The till's record of the day. It's rebuilt at each start from the events in the journal.
+import bytes { Bytes }
+import ./money { Amount }
+import ./protocol { Reference }
+import ./sale { Advice, Part, Refusal, Sale, Step }
+
+pub type Event = began(total: Amount) | stepped(sale: Size, step: Step) | closed
+
+pub Event is Bytes { is_saved = true }
+
+pub data Unfinished { name: Text }
+
+pub Unfinished is Shown {
+  fn text(self) -> LogLine { "sale {@name} isn't finished" }
+}
+
+pub type Book { pub readonly day: Size, pub readonly sales: List<Sale> }
+  // Only the latest sale can be taking cards.
+  claim every at, sale in @sales {
+    if sale.stage is :open { at == @sales.size - 1 }
+  }
+
+pub fn Book.new() -> Book { Book { day: 1, sales: [] } }
+
+pub fn Book.apply(edit self, event: Event) {
+  claim if fails { self == old self }
+
+  // The day never ends while a card's fate is in doubt, or a receipt is owed.
+  claim if @day != old @day {
+    every sale in old @sales {
+      sale.stage is :canceled | :printed
+        and every part in sale.parts { part.stage is :declined | :confirmed | :reversed }
+    }
+  }
+
+  // Nothing else stops it from ending, and no sale is dropped before then.
+  claim if event is :closed and (old @sales).all(sale => sale.recovery() is none) {
+    succeeds and @day == old @day + 1
+  }
+
+  claim if @day == old @day { @sales.size >= old @sales.size }
+
+  match event {
+    :began(total) => {
+      if @open_sale() is some(at) { fail Unfinished { name: @sale_name(at) } }
+      @sales.push(Sale(total))
+    }
+    :stepped(at, step) => {
+      if at >= @sales.size { fail Refusal.out_of_order }
+      @sales[at].apply(step)
+    }
+    :closed => {
+      if @first_unfinished() is some(at) { fail Unfinished { name: @sale_name(at) } }
+      @day += 1
+      @sales.clear()
+    }
+  }
+}
+
+pub fn Book.open_sale(self) -> Size? {
+  if @sales.last()?.stage == :open { @sales.size - 1 } else { none }
+}
+
+pub fn Book.first_unfinished(self) -> Size? {
+  @sales.find_where(sale => sale.recovery() is not none)
+}
+
+pub fn Book.sale_name(self, at: Size) -> Text { "{@day}-{at + 1}" }
+
+pub fn Book.part(self, reference: Reference) -> read Part {
+  @sales[reference.sale].parts[reference.part]
+}
+
+// Returns the confirmations and reversals of one sale that haven't been acknowledged.
+pub fn Book.advices_owed(self, at: Size) -> List<(Reference, Advice)> {
+  var owed = List<(Reference, Advice)>()
+  for part in 0..@sales[at].parts.size {
+    if @sales[at].advice_owed(part) is some(advice) {
+      owed.push((Reference { day: @day, sale: at, part }, advice))
+    }
+  }
+
+  owed
+}
