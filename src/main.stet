@@ -1,16 +1,31 @@
 // The command line.
 import cli
 import io
+import ./cashier
+import ./link { Link }
 import ./processor
+import ./saved_book { SavedBook }
+import ./till { Till }
 
 // A card terminal that reverses any sale it can't be sure of.
 type Mode =
-  | processor(folder: cli.File)  // be the stand-in processor
+  | run(folder: cli.File, RunOptions)  // take sales from standard input
+  | processor(folder: cli.File)        // be the stand-in processor, which run starts by itself
+
+data RunOptions {
+  timeout: Timeout = 2s,  // how long to wait for the processor
+}
+
+type Timeout = Duration where it > 0s, "has to be above zero"
 
 Mode is cli.Cli
 
 fn run(mode: Mode) -> u8 {
   match mode {
+    :run(folder, options) => {
+      var till = Till(SavedBook.open(folder.path()), Link(folder.path(), options.timeout))
+      if not cashier.serve(edit till) { return 1 }
+    }
     :processor(folder) => processor.serve(folder.path())
   }
 

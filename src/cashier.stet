@@ -1,0 +1,61 @@
+// Reads the cashier's commands from standard input, and passes them to the till.
+import io
+import ./money { Amount }
+import ./sale { Card, Refusal }
+import ./book { Unfinished }
+import ./till { NoOpenSale, Till }
+
+type Order = sale(total: Amount) | card(Card, share: Amount?) | abandon
+
+table Typo | message: LogLine {
+  command  | "expected sale AMOUNT, card NAME [AMOUNT] or abandon"
+  amount   | "expected an amount above zero, such as 12.50"
+  card     | "expected a card's name: a letter, and then letters, digits or dashes"
+}
+
+fn parse_order(line: Str) -> Order {
+  match line.words().list() {
+    ["sale", total] => :sale(parse_amount(total))
+    ["card", name] => :card(parse_card(name), none)
+    ["card", name, share] => :card(parse_card(name), parse_amount(share))
+    ["abandon"] => :abandon
+    else => fail Typo.command
+  }
+}
+
+fn parse_amount(word: Str) -> Amount { money.read_amount(word) else fail Typo.amount }
+fn parse_card(word: Str) -> Card { Card.of(word) else fail Typo.card }
+
+// Returns the reason if the line is refused. Any other failure has to stop the till.
+fn obey(edit till: Till, line: Str) -> LogLine? {
+  if line.is_blank() { return none }
+  {
+    match parse_order(line) {
+      :sale(total) => till.begin_sale(total)
+      :card(card, share) => till.take_card(card, share)
+      :abandon => till.abandon_sale()
+    }
+  } catch e {
+    return match e {
+      Typo(typo) => typo.message
+      Refusal(_) | Unfinished(_) | NoOpenSale(_) => "{e}"
+      else => fail e
+    }
+  }
+
+  none
+}
+
+// Runs until the input ends. Returns false if anything needs the cashier's attention.
+pub fn serve(edit till: Till) -> Bool {
+  var input = io.stdin(), line_number = 0, has_refused = false
+  while input.read_line() is some(line) {
+    line_number += 1
+    if obey(edit till, line.utf8_lossy()) is some(reason) {
+      Log.line("till: line {line_number}: {reason}")
+      has_refused = true
+    }
+  }
+
+  till.shut_down() and not has_refused
+}

@@ -1,0 +1,105 @@
+// Carries out sales. Each stage is saved before anything is sent or printed because of it.
+import io
+import ./link { Link }
+import ./money { Amount }
+import ./protocol { Reference }
+import ./receipt
+import ./sale { Advice, Card, Step }
+import ./saved_book { SavedBook }
+
+pub type Till { saved: SavedBook, link: Link }
+
+pub data NoOpenSale {}
+
+pub NoOpenSale is Shown {
+  fn text(self) -> LogLine { "no sale is open" }
+}
+
+pub fn Till.new(take saved: SavedBook, take link: Link) -> Till { Till { saved, link } }
+
+pub fn Till.begin_sale(edit self, total: Amount) {
+  @saved.record(:began(total))
+  @show_sale(@open_sale(), "{total} due")
+}
+
+// Asks a card for an amount, or for all that's due.
+pub fn Till.take_card(edit self, card: Card, share: Amount?) {
+  at = @open_sale()
+  amount: Amount = share else @saved.book.sales[at].due
+  part = @saved.book.sales[at].parts.size
+  reference = Reference { day: @saved.book.day, sale: at, part }
+
+  @saved.record(:stepped(at, :requested(card, amount)))
+  match @link.ask(:authorize(reference, card, amount)) {
+    :approved => @note(reference, :approved(part), "approved")
+    :declined => @note(reference, :declined(part), "declined")
+    else => @note(reference, :unanswered(part), "no answer")
+  }
+
+  @settle(at)
+  if @saved.book.open_sale() == at { @show_sale(at, "{@saved.book.sales[at].due} due") }
+}
+
+pub fn Till.abandon_sale(edit self) { @cancel(@open_sale()) }
+
+// Abandons any open bill. Returns whether every sale is finished.
+pub fn Till.shut_down(edit self) -> Bool {
+  if @saved.book.open_sale() is some(at) { @cancel(at) }
+  @saved.book.first_unfinished() is none
+}
+
+fn Till.open_sale(self) -> Size { @saved.book.open_sale() else fail NoOpenSale {} }
+
+fn Till.cancel(edit self, at: Size) {
+  if @saved.book.sales[at].stage is :open {
+    @saved.record(:stepped(at, :abandoned))
+    @show_sale(at, "canceled")
+  }
+
+  @settle(at)
+}
+
+// Sends what the processor is owed for a sale, and prints what the customer is owed. A receipt
+// doesn't wait for acknowledgments, since the sale was final once its last approval was saved.
+fn Till.settle(edit self, at: Size) {
+  for (reference, advice) in @saved.book.advices_owed(at) {
+    if not @advise(reference, advice) {
+      @show_part(reference, "in doubt, will {advice.name} it again")
+    }
+  }
+
+  if @saved.book.sales[at].stage is :paid | :printing { @print_receipt(at) }
+}
+
+// Returns whether the processor acknowledged it.
+fn Till.advise(edit self, reference: Reference, advice: Advice) -> Bool {
+  if @link.ask(:advise(reference, advice)) != :acknowledged { return false }
+  match advice {
+    :confirm => @note(reference, :confirmed(reference.part), "confirmed")
+    :reverse => @note(reference, :reversed(reference.part), "reversed")
+  }
+
+  true
+}
+
+fn Till.print_receipt(edit self, at: Size) {
+  is_copy = @saved.book.sales[at].stage is :printing
+  if not is_copy { @saved.record(:stepped(at, :printing)) }
+  io.write_stdout(receipt.render(@saved.book.sale_name(at), @saved.book.sales[at], is_copy))
+  @saved.record(:stepped(at, :printed))
+}
+
+// Saves what became of a part, and then tells the cashier.
+fn Till.note(edit self, reference: Reference, step: Step, news: Str) {
+  @saved.record(:stepped(reference.sale, step))
+  @show_part(reference, news)
+}
+
+fn Till.show_sale(self, at: Size, news: Str) { show("sale {@saved.book.sale_name(at)}: {news}") }
+
+fn Till.show_part(self, reference: Reference, news: Str) {
+  part = @saved.book.part(reference)
+  show("{reference} {part.card} {part.amount}: {news}")
+}
+
+fn show(line: Str) { io.write_stdout("{line}\n") }
