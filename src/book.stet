@@ -8,6 +8,34 @@ pub type Event = began(total: Amount) | stepped(sale: Size, step: Step) | closed
 
 pub Event is Bytes { is_saved = true }
 
+// The kinds of event, as the user names them.
+pub type Stage =
+  | began
+  | requested
+  | approved
+  | declined
+  | unanswered
+  | confirmed
+  | reversed
+  | abandoned
+  | printing
+  | printed
+  | closed
+
+pub table stage_of(event: Event) -> Stage {
+  :began(_)                     => :began
+  :stepped(_, :requested(_, _)) => :requested
+  :stepped(_, :approved(_))     => :approved
+  :stepped(_, :declined(_))     => :declined
+  :stepped(_, :unanswered(_))   => :unanswered
+  :stepped(_, :confirmed(_))    => :confirmed
+  :stepped(_, :reversed(_))     => :reversed
+  :stepped(_, :abandoned)       => :abandoned
+  :stepped(_, :printing)        => :printing
+  :stepped(_, :printed)         => :printed
+  :closed                       => :closed
+}
+
 pub data Unfinished { name: Text }
 
 pub Unfinished is Shown {

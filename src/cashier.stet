@@ -48,6 +48,7 @@ fn obey(edit till: Till, line: Str) -> LogLine? {
 
 // Runs until the input ends. Returns false if anything needs the cashier's attention.
 pub fn serve(edit till: Till) -> Bool {
+  till.recover()
   var input = io.stdin(), line_number = 0, has_refused = false
   while input.read_line() is some(line) {
     line_number += 1

@@ -1,6 +1,7 @@
 // The command line.
 import cli
 import io
+import ./book { Stage }
 import ./cashier
 import ./link { Link }
 import ./processor
@@ -14,16 +15,19 @@ type Mode =
 
 data RunOptions {
   timeout: Timeout = 2s,  // how long to wait for the processor
+  cut_before: Stage?,     // act out a power cut just before this stage is saved
 }
 
 type Timeout = Duration where it > 0s, "has to be above zero"
 
 Mode is cli.Cli
+RunOptions is cli.Cli { cut_before as "--cut-before" }
 
 fn run(mode: Mode) -> u8 {
   match mode {
     :run(folder, options) => {
-      var till = Till(SavedBook.open(folder.path()), Link(folder.path(), options.timeout))
+      saved = SavedBook.open(folder.path(), options.cut_before)
+      var till = Till(saved, Link(folder.path(), options.timeout))
       if not cashier.serve(edit till) { return 1 }
     }
     :processor(folder) => processor.serve(folder.path())

@@ -1,6 +1,6 @@
 // These tests run the real main on a simulated machine.
 import json
-import server/scenarios { CommandResult, main_host, run_command }
+import server/scenarios { CommandResult, main_host, run_command, start_command }
 import ./protocol { Answer, Call, Reference, Reply, Request }
 
 fn with_machine(scene: fn()) {
@@ -107,5 +107,66 @@ test "a line that's refused changes nothing, and the till goes on" with scenario
       till: line 7: expected sale AMOUNT, card NAME [AMOUNT] or abandon
       till: line 9: no sale is open
       """
+  })
+}
+
+// Cuts the power before a stage is saved, and returns the lines that the restart prints.
+fn restart_after_cut(commands: Str, stage: Str) -> List<Text> {
+  expect run_till(commands, "--cut-before {stage}").exit_code == 137
+  main_host().power_loss()
+  restart = run_till("")
+  expect restart.exit_code == 0
+  expect run_till("").stdout == ""  // Nothing is left for a second restart.
+  restart.stdout.lines().map(line => "{line}")
+}
+
+test "a restart reverses a request whose approval wasn't saved" with scenarios {
+  with_shop(() => {
+    expect restart_after_cut("sale 5; card ann", "approved") == [
+      "sale 1-1: left unfinished, decided to cancel",
+      "sale 1-1: canceled",
+      "1-1-1 ann 5.00: reversed",
+    ]
+  })
+}
+
+test "a restart reverses every part of a half-paid bill" with scenarios {
+  stage = each("unanswered", "reversed")
+  with_shop(() => {
+    expect restart_after_cut("sale 5; card ann 2; card silent", stage).last_items(2)
+      == ["1-1-1 ann 2.00: reversed", "1-1-2 silent 3.00: reversed"]
+  })
+}
+
+test "a restart confirms a paid bill, and prints its receipt" with scenarios {
+  with_shop(() => {
+    lines = restart_after_cut("sale 5; card ann 2; card bob", "confirmed")
+    expect lines.first_items(3) == [
+      "sale 1-1: left unfinished, decided to confirm",
+      "1-1-1 ann 2.00: confirmed",
+      "1-1-2 bob 3.00: confirmed",
+    ]
+
+    expect lines.has("RECEIPT 1-1")
+  })
+}
+
+test "a restart marks a receipt as a copy if it may have come out already" with scenarios {
+  (stage, title) = each(("printing", "RECEIPT 1-1"), ("printed", "RECEIPT 1-1 (COPY)"))
+  with_shop(() => {
+    lines = restart_after_cut("sale 5; card ann", stage)
+    expect lines[0] == "sale 1-1: left unfinished, decided to reprint"
+    expect lines[2] == title
+  })
+}
+
+test "a till that can't print stops" with scenarios {
+  with_shop(() => {
+    process = start_command("run shop")
+    process.close_output()
+    process.type_text("sale 5\ncard ann\n")
+    expect process.wait_for_exit(1m) == 3
+    expect run_till("").stdout
+      == "sale 1-1: left unfinished, decided to cancel\nsale 1-1: canceled\n"
   })
 }

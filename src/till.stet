@@ -17,6 +17,18 @@ pub NoOpenSale is Shown {
 
 pub fn Till.new(take saved: SavedBook, take link: Link) -> Till { Till { saved, link } }
 
+// Announces and carries out the decision about each sale that the last run left unfinished.
+pub fn Till.recover(edit self) {
+  for at in 0..@saved.book.sales.size {
+    recovery = @saved.book.sales[at].recovery() else continue
+    @show_sale(at, "left unfinished, decided to {recovery.name}")
+    match recovery {
+      :cancel => @cancel(at)
+      :confirm | :reprint | :reverse => @settle(at)
+    }
+  }
+}
+
 pub fn Till.begin_sale(edit self, total: Amount) {
   @saved.record(:began(total))
   @show_sale(@open_sale(), "{total} due")
