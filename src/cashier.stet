@@ -1,9 +1,12 @@
 // Reads the cashier's commands from standard input, and passes them to the till.
 import io
+import tasks
 import ./money { Amount }
 import ./sale { Card, Refusal }
 import ./book { Unfinished }
 import ./till { NoOpenSale, Till }
+
+const retry_interval = 5s
 
 type Order = sale(total: Amount) | card(Card, share: Amount?) | abandon
 
@@ -50,7 +53,22 @@ fn obey(edit till: Till, line: Str) -> LogLine? {
 pub fn serve(edit till: Till) -> Bool {
   till.recover()
   var input = io.stdin(), line_number = 0, has_refused = false
-  while input.read_line() is some(line) {
+  var retry_at = Clock.monotonic() + retry_interval
+  loop {
+    time_left = retry_at - Clock.monotonic()
+    if time_left <= 0s {
+      till.retry()
+      retry_at = Clock.monotonic() + retry_interval
+      continue
+    }
+
+    // A line that's half typed when the time runs out stays in the reader.
+    next = tasks.limit_waits(time_left, () => input.read_line()) catch e {
+      if e.reason is :busy | :canceled and Clock.monotonic() >= retry_at { continue }
+      fail e
+    }
+
+    line = next else break
     line_number += 1
     if obey(edit till, line.utf8_lossy()) is some(reason) {
       Log.line("till: line {line_number}: {reason}")

@@ -1,6 +1,6 @@
 // These tests run the real main on a simulated machine.
 import json
-import server/scenarios { CommandResult, main_host, run_command, start_command }
+import server/scenarios { CommandResult, main_host, run_command, start_command, wait }
 import ./protocol { Answer, Call, Reference, Reply, Request }
 
 fn with_machine(scene: fn()) {
@@ -168,5 +168,31 @@ test "a till that can't print stops" with scenarios {
     expect process.wait_for_exit(1m) == 3
     expect run_till("").stdout
       == "sale 1-1: left unfinished, decided to cancel\nsale 1-1: canceled\n"
+  })
+}
+
+test "reversals are repeated until they're acknowledged, while the cashier types" with scenarios {
+  with_shop(() => {
+    process = start_command("run shop")
+    process.type_text("sale 5\ncard stubborn\ncard stubborn\ncard a")
+    wait(1m)
+    expect process.stdout().count("stubborn 5.00: reversed") == 2
+
+    process.type_text("nn\n")
+    process.close_input()
+    expect process.wait_for_exit(1s) == 0
+    expect process.stdout().contains("1-1-3 ann 5.00: confirmed")
+  })
+}
+
+test "a reversal is repeated at each start until it's acknowledged" with scenarios {
+  with_shop(() => {
+    first = run_till("sale 5; card stubborn; card ann", "--timeout 1s")
+    expect first.exit_code == 1
+    expect first.stdout.ends_with("sale 1-1: in doubt until the next start\n")
+    expect run_till("").exit_code == 1
+    expect run_till("") == CommandResult {
+      stdout: "sale 1-1: left unfinished, decided to reverse\n1-1-1 stubborn 5.00: reversed\n",
+    }
   })
 }

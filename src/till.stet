@@ -7,7 +7,7 @@ import ./receipt
 import ./sale { Advice, Card, Step }
 import ./saved_book { SavedBook }
 
-pub type Till { saved: SavedBook, link: Link }
+pub type Till { saved: SavedBook, link: Link, retries: Size = 0 }
 
 pub data NoOpenSale {}
 
@@ -54,9 +54,26 @@ pub fn Till.take_card(edit self, card: Card, share: Amount?) {
 
 pub fn Till.abandon_sale(edit self) { @cancel(@open_sale()) }
 
+// Sends unacknowledged advices again. It stops at the first silence, so that the cashier waits for
+// one timeout at most, and starts further on each time, so that a stuck one can't block the rest.
+pub fn Till.retry(edit self) {
+  var owed = List<(Reference, Advice)>()
+  for at in 0..@saved.book.sales.size { owed.append(@saved.book.advices_owed(at)) }
+  for turn in 0..owed.size {
+    (reference, advice) = owed[(@retries + turn) % owed.size]
+    if not @advise(reference, advice) { break }
+  }
+
+  @retries += 1
+}
+
 // Abandons any open bill. Returns whether every sale is finished.
 pub fn Till.shut_down(edit self) -> Bool {
   if @saved.book.open_sale() is some(at) { @cancel(at) }
+  for at, sale in @saved.book.sales {
+    if sale.is_in_doubt() { @show_sale(at, "in doubt until the next start") }
+  }
+
   @saved.book.first_unfinished() is none
 }
 
