@@ -36,10 +36,12 @@ pub table stage_of(event: Event) -> Stage {
   :closed                       => :closed
 }
 
-pub data Unfinished { name: Text }
+pub data Unfinished { name: Text, is_open: Bool }
 
 pub Unfinished is Shown {
-  fn text(self) -> LogLine { "sale {@name} isn't finished" }
+  fn text(self) -> LogLine {
+    if @is_open { "sale {@name} is still open" } else { "sale {@name} is still in doubt" }
+  }
 }
 
 pub type Book { pub readonly day: Size, pub readonly sales: List<Sale> }
@@ -70,7 +72,7 @@ pub fn Book.apply(edit self, event: Event) {
 
   match event {
     :began(total) => {
-      if @open_sale() is some(at) { fail Unfinished { name: @sale_name(at) } }
+      if @open_sale() is some(at) { fail @unfinished(at) }
       @sales.push(Sale(total))
     }
     :stepped(at, step) => {
@@ -78,7 +80,7 @@ pub fn Book.apply(edit self, event: Event) {
       @sales[at].apply(step)
     }
     :closed => {
-      if @first_unfinished() is some(at) { fail Unfinished { name: @sale_name(at) } }
+      @check_finished()
       @day += 1
       @sales.clear()
     }
@@ -91,6 +93,15 @@ pub fn Book.open_sale(self) -> Size? {
 
 pub fn Book.first_unfinished(self) -> Size? {
   @sales.find_where(sale => sale.recovery() is not none)
+}
+
+// Fails unless the day may close.
+pub fn Book.check_finished(self) {
+  if @first_unfinished() is some(at) { fail @unfinished(at) }
+}
+
+fn Book.unfinished(self, at: Size) -> Unfinished {
+  Unfinished { name: @sale_name(at), is_open: @sales[at].stage is :open }
 }
 
 pub fn Book.sale_name(self, at: Size) -> Text { "{@day}-{at + 1}" }

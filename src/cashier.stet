@@ -4,14 +4,14 @@ import tasks
 import ./money { Amount }
 import ./sale { Card, Refusal }
 import ./book { Unfinished }
-import ./till { NoOpenSale, Till }
+import ./till { Obstacle, Till }
 
 const retry_interval = 5s
 
-type Order = sale(total: Amount) | card(Card, share: Amount?) | abandon
+type Order = sale(total: Amount) | card(Card, share: Amount?) | abandon | close
 
 table Typo | message: LogLine {
-  command  | "expected sale AMOUNT, card NAME [AMOUNT] or abandon"
+  command  | "expected sale AMOUNT, card NAME [AMOUNT], abandon or close"
   amount   | "expected an amount above zero, such as 12.50"
   card     | "expected a card's name: a letter, and then letters, digits or dashes"
 }
@@ -22,6 +22,7 @@ fn parse_order(line: Str) -> Order {
     ["card", name] => :card(parse_card(name), none)
     ["card", name, share] => :card(parse_card(name), parse_amount(share))
     ["abandon"] => :abandon
+    ["close"] => :close
     else => fail Typo.command
   }
 }
@@ -29,7 +30,7 @@ fn parse_order(line: Str) -> Order {
 fn parse_amount(word: Str) -> Amount { money.read_amount(word) else fail Typo.amount }
 fn parse_card(word: Str) -> Card { Card.of(word) else fail Typo.card }
 
-// Returns the reason if the line is refused. Any other failure has to stop the till.
+// Returns any complaint for the cashier. A failure has to stop the till.
 fn obey(edit till: Till, line: Str) -> LogLine? {
   if line.is_blank() { return none }
   {
@@ -37,11 +38,13 @@ fn obey(edit till: Till, line: Str) -> LogLine? {
       :sale(total) => till.begin_sale(total)
       :card(card, share) => till.take_card(card, share)
       :abandon => till.abandon_sale()
+      :close => if not till.close_day() { return "the day closed with differences" }
     }
   } catch e {
     return match e {
       Typo(typo) => typo.message
-      Refusal(_) | Unfinished(_) | NoOpenSale(_) => "{e}"
+      Obstacle(obstacle) => obstacle.message
+      Refusal(_) | Unfinished(_) => "{e}"
       else => fail e
     }
   }
@@ -52,7 +55,7 @@ fn obey(edit till: Till, line: Str) -> LogLine? {
 // Runs until the input ends. Returns false if anything needs the cashier's attention.
 pub fn serve(edit till: Till) -> Bool {
   till.recover()
-  var input = io.stdin(), line_number = 0, has_refused = false
+  var input = io.stdin(), line_number = 0, has_complained = false
   var retry_at = Clock.monotonic() + retry_interval
   loop {
     time_left = retry_at - Clock.monotonic()
@@ -70,11 +73,11 @@ pub fn serve(edit till: Till) -> Bool {
 
     line = next else break
     line_number += 1
-    if obey(edit till, line.utf8_lossy()) is some(reason) {
-      Log.line("till: line {line_number}: {reason}")
-      has_refused = true
+    if obey(edit till, line.utf8_lossy()) is some(complaint) {
+      Log.line("till: line {line_number}: {complaint}")
+      has_complained = true
     }
   }
 
-  till.shut_down() and not has_refused
+  till.shut_down() and not has_complained
 }

@@ -101,10 +101,10 @@ test "a line that's refused changes nothing, and the till goes on" with scenario
     expect result.stderr.trim() == """
       till: line 1: no sale is open
       till: line 2: expected an amount above zero, such as 12.50
-      till: line 4: sale 1-1 isn't finished
+      till: line 4: sale 1-1 is still open
       till: line 5: expected a card's name: a letter, and then letters, digits or dashes
       till: line 6: only 5.00 is due
-      till: line 7: expected sale AMOUNT, card NAME [AMOUNT] or abandon
+      till: line 7: expected sale AMOUNT, card NAME [AMOUNT], abandon or close
       till: line 9: no sale is open
       """
   })
@@ -194,5 +194,50 @@ test "a reversal is repeated at each start until it's acknowledged" with scenari
     expect run_till("") == CommandResult {
       stdout: "sale 1-1: left unfinished, decided to reverse\n1-1-1 stubborn 5.00: reversed\n",
     }
+  })
+}
+
+test "each day closes with its own totals" with scenarios {
+  with_shop(() => {
+    _ = run_till("sale 5; card ann 2; card bob; sale 9; card ann 1; abandon; sale 0.5; card cat")
+    first = run_till("close")
+    expect first.exit_code == 0
+    expect first.stdout.trim() == """
+      totals for day 1
+        till: 5.50 in 3 payments
+        processor: 5.50 in 3 payments
+      0 differences
+      day 1 closed
+      """
+
+    second = run_till("sale 7; card ann; close")
+    expect second.exit_code == 0 and second.stdout.contains("RECEIPT 2-1")
+    expect second.stdout.contains("processor: 7.00 in 1 payment\n0 differences\nday 2 closed")
+  })
+}
+
+test "the close lists what was done behind the till's back" with scenarios {
+  with_shop(() => {
+    _ = run_till("sale 5; card ann")
+    _ = ask_processor(:advise(first_payment, :reverse))
+    _ = ask_processor(:authorize(Reference { ..first_payment, sale: 8 }, "eve", 3))
+    result = run_till("close")
+    expect result.exit_code == 1
+    expect result.stdout.lines().last_items(4) == [
+      "2 differences",
+      "  1-1-1: till took 5.00, processor has nothing",
+      "  1-9-1: till has nothing, processor holds 3.00 unconfirmed",
+      "day 1 closed",
+    ]
+  })
+}
+
+test "the day can't close with a sale open or in doubt" with scenarios {
+  with_shop(() => {
+    result = run_till("sale 5; close; card stubborn; abandon; close; close", "--timeout 1s")
+    expect result.stderr.lines()
+      == ["till: line 2: sale 1-1 is still open", "till: line 5: sale 1-1 is still in doubt"]
+    expect result.stdout.contains("1-1-1 stubborn 5.00: reversed\ntotals for day 1")
+    expect result.stdout.count("totals") == 1
   })
 }

@@ -34,10 +34,15 @@ expect Reference.read("1-0-1") is none
 pub type Request =
   | authorize(Reference, Card, Amount)  // This is never sent twice.
   | advise(Reference, Advice)
+  | statement(day: Size)
 
 pub Request is Bytes { is_saved = true }
 
-pub type Answer = approved | declined | acknowledged
+pub type Answer = approved | declined | acknowledged | statement(Statement)
+
+// Each payment of a day that a card has been charged for, or still may be.
+pub type Statement = Map<Reference, Charge>
+pub type Charge = held(Amount) | taken(Amount)
 
 // A reply has its call's trace number, so a late one isn't taken for the answer to another call.
 pub data Call { trace: Int, request: Request }

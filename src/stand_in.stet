@@ -1,6 +1,6 @@
 // The stand-in processor's accounts. A few card names make it misbehave, as README.md lists.
 import ./money { Amount }
-import ./protocol { Answer, Reference, Request }
+import ./protocol { Answer, Reference, Request, Statement }
 import ./sale { Advice, Card }
 
 const stubborn_reversals = 3
@@ -23,7 +23,22 @@ pub fn Accounts.handle(edit self, request: Request) -> Response {
   match request {
     :authorize(reference, card, amount) => @authorize(reference, card, amount)
     :advise(reference, advice) => @take_advice(reference, advice)
+    :statement(day) => :at_once(:statement(@statement(day)))
   }
+}
+
+fn Accounts.statement(self, day: Size) -> Statement {
+  var statement: Statement = Map()
+  for reference, payment in @payments {
+    if reference.day != day { continue }
+    match payment.standing {
+      :held => statement[reference] = :held(payment.amount)
+      :taken => statement[reference] = :taken(payment.amount)
+      :released => {}
+    }
+  }
+
+  statement
 }
 
 fn Accounts.authorize(edit self, reference: Reference, card: Card, amount: Amount) -> Response {

@@ -1,5 +1,6 @@
 // Carries out sales. Each stage is saved before anything is sent or printed because of it.
 import io
+import ./closing
 import ./link { Link }
 import ./money { Amount }
 import ./protocol { Reference }
@@ -9,10 +10,9 @@ import ./saved_book { SavedBook }
 
 pub type Till { saved: SavedBook, link: Link, retries: Size = 0 }
 
-pub data NoOpenSale {}
-
-pub NoOpenSale is Shown {
-  fn text(self) -> LogLine { "no sale is open" }
+pub table Obstacle | message: LogLine {
+  no_open_sale     | "no sale is open"
+  no_statement     | "the processor didn't send its totals"
 }
 
 pub fn Till.new(take saved: SavedBook, take link: Link) -> Till { Till { saved, link } }
@@ -54,6 +54,22 @@ pub fn Till.take_card(edit self, card: Card, share: Amount?) {
 
 pub fn Till.abandon_sale(edit self) { @cancel(@open_sale()) }
 
+// Returns whether the processor agrees on every payment. The day closes either way.
+pub fn Till.close_day(edit self) -> Bool {
+  for at in 0..@saved.book.sales.size { @settle(at) }
+  @saved.book.check_finished()
+
+  day = @saved.book.day
+  some(:statement(theirs)) = @link.ask(:statement(day)) else fail Obstacle.no_statement
+  ours = closing.expected_statement(@saved.book)
+
+  // The report comes first, so that a power cut can't close the day with its differences unseen.
+  io.write_stdout(closing.report(day, ours, theirs))
+  @saved.record(:closed)
+  show("day {day} closed")
+  ours == theirs
+}
+
 // Sends unacknowledged advices again. It stops at the first silence, so that the cashier waits for
 // one timeout at most, and starts further on each time, so that a stuck one can't block the rest.
 pub fn Till.retry(edit self) {
@@ -77,7 +93,7 @@ pub fn Till.shut_down(edit self) -> Bool {
   @saved.book.first_unfinished() is none
 }
 
-fn Till.open_sale(self) -> Size { @saved.book.open_sale() else fail NoOpenSale {} }
+fn Till.open_sale(self) -> Size { @saved.book.open_sale() else fail Obstacle.no_open_sale }
 
 fn Till.cancel(edit self, at: Size) {
   if @saved.book.sales[at].stage is :open {
