@@ -106,17 +106,20 @@ fn Book.unfinished(self, at: Size) -> Unfinished {
 
 pub fn Book.sale_name(self, at: Size) -> Text { "{@day}-{at + 1}" }
 
-pub fn Book.part(self, reference: Reference) -> read Part {
-  @sales[reference.sale].parts[reference.part]
+pub fn Book.reference(self, sale: Size, part: Size) -> Reference {
+  Reference { day: @day, sale, part }
+}
+
+pub fn Book.describe(self, reference: Reference) -> Text {
+  part = @sales[reference.sale].parts[reference.part]
+  "{reference} {part.card} {part.amount}"
 }
 
 // Returns the confirmations and reversals of one sale that haven't been acknowledged.
 pub fn Book.advices_owed(self, at: Size) -> List<(Reference, Advice)> {
   var owed = List<(Reference, Advice)>()
   for part in 0..@sales[at].parts.size {
-    if @sales[at].advice_owed(part) is some(advice) {
-      owed.push((Reference { day: @day, sale: at, part }, advice))
-    }
+    if @sales[at].advice_owed(part) is some(advice) { owed.push((@reference(at, part), advice)) }
   }
 
   owed

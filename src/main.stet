@@ -3,6 +3,7 @@ import cli
 import io
 import ./book { Stage }
 import ./cashier
+import ./history
 import ./link { Link }
 import ./processor
 import ./saved_book { SavedBook }
@@ -11,6 +12,7 @@ import ./till { Till }
 // A card terminal that reverses any sale it can't be sure of.
 type Mode =
   | run(folder: cli.File, RunOptions)  // take sales from standard input
+  | journal(folder: cli.File)          // print every stage that has been saved
   | processor(folder: cli.File)        // be the stand-in processor, which run starts by itself
 
 data RunOptions {
@@ -30,6 +32,7 @@ fn run(mode: Mode) -> u8 {
       var till = Till(saved, Link(folder.path(), options.timeout))
       if not cashier.serve(edit till) { return 1 }
     }
+    :journal(folder) => history.print(folder.path())
     :processor(folder) => processor.serve(folder.path())
   }
 

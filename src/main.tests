@@ -241,3 +241,29 @@ test "the day can't close with a sale open or in doubt" with scenarios {
     expect result.stdout.count("totals") == 1
   })
 }
+
+test "the journal shows each stage, even while the till is running" with scenarios {
+  with_shop(() => {
+    process = start_command("run shop")
+    process.type_text("sale 5\ncard declined\ncard lost\nabandon\nsale 7\ncard ann\nclose\n")
+    wait(1m)
+    expect run_command("journal shop").stdout.trim() == """
+      began      sale 1-1 5.00
+      requested  1-1-1 declined 5.00
+      declined   1-1-1 declined 5.00
+      requested  1-1-2 lost 5.00
+      unanswered 1-1-2 lost 5.00
+      reversed   1-1-2 lost 5.00
+      abandoned  sale 1-1
+      began      sale 1-2 7.00
+      requested  1-2-1 ann 7.00
+      approved   1-2-1 ann 7.00
+      confirmed  1-2-1 ann 7.00
+      printing   sale 1-2
+      printed    sale 1-2
+      closed     day 1
+      """
+
+    expect run_command("journal nowhere").exit_code == 3
+  })
+}

@@ -13,12 +13,7 @@ pub type SavedBook { pub readonly book: Book, log: wal.BlockingLog, cut_before: 
 // To act out a power cut, `cut_before` ends the program as it's about to save that stage.
 pub fn SavedBook.open(folder: Path, cut_before: Stage?) -> SavedBook {
   var book = Book()
-  log = journal.open(folder, journal_name, record => {
-    event = bytes.try_decode<Event>(record) else return false
-    book.apply(event) catch _ { return false }
-    true
-  })
-
+  log = journal.open(folder, journal_name, record => replay(edit book, record) is not none)
   SavedBook { book, log, cut_before }
 }
 
@@ -28,4 +23,21 @@ pub fn SavedBook.record(edit self, event: Event) {
   @book.apply(event)
   if @cut_before == stage_of(event) { tasks.quit(killed_exit_code) }
   @log.append(bytes.encode(event))
+}
+
+// Returns none if the record isn't an event that the book accepts.
+fn replay(edit book: Book, record: [u8]) -> Event? {
+  event = try bytes.try_decode<Event>(record)
+  book.apply(event) catch _ { return none }
+  event
+}
+
+// Passes on each saved event, with the book as it was afterward. A till may be running meanwhile.
+pub fn each_event(folder: Path, visit: fn(Book, Event)) {
+  var book = Book()
+  wal.read(folder, journal_name, record => {
+    event = replay(edit book, record) else return false
+    visit(book, event)
+    true
+  })
 }

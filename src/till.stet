@@ -39,7 +39,7 @@ pub fn Till.take_card(edit self, card: Card, share: Amount?) {
   at = @open_sale()
   amount: Amount = share else @saved.book.sales[at].due
   part = @saved.book.sales[at].parts.size
-  reference = Reference { day: @saved.book.day, sale: at, part }
+  reference = @saved.book.reference(at, part)
 
   @saved.record(:stepped(at, :requested(card, amount)))
   match @link.ask(:authorize(reference, card, amount)) {
@@ -143,8 +143,7 @@ fn Till.note(edit self, reference: Reference, step: Step, news: Str) {
 fn Till.show_sale(self, at: Size, news: Str) { show("sale {@saved.book.sale_name(at)}: {news}") }
 
 fn Till.show_part(self, reference: Reference, news: Str) {
-  part = @saved.book.part(reference)
-  show("{reference} {part.card} {part.amount}: {news}")
+  show("{@saved.book.describe(reference)}: {news}")
 }
 
 fn show(line: Str) { io.write_stdout("{line}\n") }

@@ -1,0 +1,23 @@
+// Shows the till's journal, with a line for each stage that was saved.
+import ./book { Book, Event, stage_of }
+import ./saved_book
+
+pub fn print(folder: Path) {
+  saved_book.each_event(folder, (book, event) => {
+    Console.print("{stage_of(event).name.pad_end(10)} {subject(book, event)}")
+  })
+}
+
+// `book` has already had the event applied.
+fn subject(book: Book, event: Event) -> Text {
+  match event {
+    :began(total) => "sale {book.sale_name(book.sales.size - 1)} {total}"
+    :stepped(at, step) => match step {
+      :requested(_, _) => book.describe(book.reference(at, book.sales[at].parts.size - 1))
+      :approved(part) | :declined(part) | :unanswered(part) | :confirmed(part) | :reversed(part) =>
+        book.describe(book.reference(at, part))
+      :abandoned | :printing | :printed => "sale {book.sale_name(at)}"
+    }
+    :closed => "day {book.day - 1}"
+  }
+}
