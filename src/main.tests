@@ -1,6 +1,9 @@
 // These tests run the real main on a simulated machine.
 import json
-import server/scenarios { CommandResult, main_host, run_command, start_command, wait }
+import server/scenarios {
+  CommandResult, check_concurrent, main_host, run_command, start_command, wait,
+}
+import ./money { Money }
 import ./protocol { Answer, Call, Reference, Reply, Request }
 
 fn with_machine(scene: fn()) {
@@ -265,5 +268,111 @@ test "the journal shows each stage, even while the till is running" with scenari
       """
 
     expect run_command("journal nowhere").exit_code == 3
+  })
+}
+
+// Restarts the till until it's content, and then compares the first day's receipts with what the
+// processor charged. `printed` is all the output so far, and every bill is for `total`. Returns the
+// positions of the sales that were charged.
+fn audit(take printed: Text, sale_count: Size, total: Money) -> List<Size> {
+  for attempt in 0..=4 {
+    restart = run_till("")
+    printed += restart.stdout
+    if restart.exit_code == 0 { break }
+    expect restart.exit_code == 1 and attempt < 3  // A stubborn card ignores three reversals.
+  }
+
+  :statement(statement) = ask_processor(:statement(1)) else panic("that isn't a statement")
+  var charged = List.filled(sale_count, Money.units(0))
+  for reference, charge in statement {
+    :taken(amount) = charge else panic("{reference} is still held")
+    charged[reference.sale] += amount
+  }
+
+  var sold = List<Size>()
+  for at, amount in charged {
+    originals = printed.count("RECEIPT 1-{at + 1}\n")
+    has_receipt = originals > 0 or printed.contains("RECEIPT 1-{at + 1} (COPY)")
+    expect originals <= 1
+    expect amount == if has_receipt { total } else { 0 }
+    if has_receipt {
+      expect not printed.contains("sale 1-{at + 1}: canceled")
+      sold.push(at)
+    }
+  }
+
+  expect run_till("close").exit_code == 0
+  sold
+}
+
+fn survives_faults(commands: Str) {
+  with_shop(() => {
+    run = simulate(() => run_till(commands))
+    _ = audit(run.stdout, commands.count("sale"), 5)
+  })
+}
+
+test "whatever fails, a split bill is charged in full with a receipt, or not at all"
+    with scenarios {
+  survives_faults("sale 5; card ann 2; card late; card bob; close")
+}
+
+test "whatever fails, an abandoned bill isn't charged" with scenarios {
+  survives_faults("sale 5; card ann 2; card bob 2; abandon")
+}
+
+test "whatever fails during a recovery, its decision stands" with scenarios {
+  (stage, is_sold) = each(("approved", false), ("confirmed", true), ("printed", true))
+  with_shop(() => {
+    cut = run_till("sale 5; card ann", "--cut-before {stage}")
+    recovery = simulate(() => run_till(""))
+    expect audit(cut.stdout + recovery.stdout, 1, 5).has(0) == is_sold
+  })
+}
+
+test "two tills can't use one folder at once" with scenarios {
+  with_shop(
+    () => check_concurrent(
+      "run shop",
+      "run shop",
+      reads: ["journal shop"],
+      busy: ["another process"],
+      first_input: "sale 5\ncard ann\n",
+      second_input: "sale 7\ncard bob\n",
+    )
+  )
+}
+
+type TestCard = ann | bob | declined | lost | silent | late | stubborn
+type Dollars = Int where 1 <= it <= 3
+type Ending = abandon | power_cut
+data Bill { cards: List<(TestCard, Dollars)>, ending: Ending } where cards.size <= 6
+type Bills = List<Bill> where it.size <= 4
+
+test "a bill is charged just when its good cards add up to its total" (bills: Bills)
+    with scenarios {
+  with_shop(() => {
+    var process = start_command("run shop"), printed = "", expected = List<Size>()
+    for at, bill in bills {
+      var due = 3
+      process.type_text("sale 3\n")
+      for (card, dollars) in bill.cards {
+        process.type_text("card {card.name} {dollars}\n")
+        if card is :ann | :bob and dollars <= due { due -= dollars }
+      }
+
+      if due == 0 { expected.push(at) }
+      if bill.ending is :abandon { process.type_text("abandon\n") }
+      wait(2m)
+      if bill.ending is :power_cut {
+        main_host().power_loss()
+        printed += process.stdout()
+        process = start_command("run shop")
+      }
+    }
+
+    process.close_input()
+    expect process.wait_for_exit(1m) is not none
+    expect audit(printed + process.stdout(), bills.size, 3) == expected
   })
 }
