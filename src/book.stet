@@ -117,6 +117,10 @@ pub fn Book.describe(self, reference: Reference) -> Text {
 
 // Returns the confirmations and reversals of one sale that haven't been acknowledged.
 pub fn Book.advices_owed(self, at: Size) -> List<(Reference, Advice)> {
+  claim every position, part in @sales[at].parts {
+    if part.stage is :reversing { result.has((@reference(at, position), :reverse)) }
+  }
+
   var owed = List<(Reference, Advice)>()
   for part in 0..@sales[at].parts.size {
     if @sales[at].advice_owed(part) is some(advice) { owed.push((@reference(at, part), advice)) }

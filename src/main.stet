@@ -9,6 +9,16 @@ import ./processor
 import ./saved_book { SavedBook }
 import ./till { Till }
 
+// A request for approval is saved before it's sent, and the link is the only way to send one.
+claim before Link.ask(_, request) {
+  if request is :authorize(reference, card, amount) {
+    last SavedBook.record(_, event) returned _
+      and event == :stepped(reference.sale, :requested(card, amount))
+  }
+}
+
+claim never uses network except [Link.ask]
+
 // A card terminal that reverses any sale it can't be sure of.
 type Mode =
   | run(folder: cli.File, RunOptions)  // take sales from standard input

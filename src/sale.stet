@@ -170,6 +170,10 @@ fn Part.abandoned(self) -> Part {
 pub fn Sale.advice_owed(self, at: Size) -> Advice? {
   require at < @parts.size
 
+  // Money is only taken for a bill that's fully paid, and what pays a bill is never given back.
+  claim if result == :confirm { @due == 0 and share(@parts[at]) > 0 }
+  claim if result == :reverse { share(@parts[at]) == 0 }
+
   match @parts[at].stage {
     :approved => if @stage.is_paid { :confirm } else { none }
     :reversing => :reverse

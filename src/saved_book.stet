@@ -20,6 +20,10 @@ pub fn SavedBook.open(folder: Path, cut_before: Stage?) -> SavedBook {
 // An event that the book refuses isn't saved. If the disk fails, the book may be ahead of the
 // journal, so the program has to stop.
 pub fn SavedBook.record(edit self, event: Event) {
+  claim if succeeds {
+    last wal.BlockingLog.append(_, saved) returned _ and bytes.try_decode<Event>(saved) == event
+  }
+
   @book.apply(event)
   if @cut_before == stage_of(event) { tasks.quit(killed_exit_code) }
   @log.append(bytes.encode(event))

@@ -118,6 +118,8 @@ fn Till.settle(edit self, at: Size) {
 
 // Returns whether the processor acknowledged it.
 fn Till.advise(edit self, reference: Reference, advice: Advice) -> Bool {
+  require @saved.book.sales[reference.sale].advice_owed(reference.part) == advice
+
   if @link.ask(:advise(reference, advice)) != :acknowledged { return false }
   match advice {
     :confirm => @note(reference, :confirmed(reference.part), "confirmed")
