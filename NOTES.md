@@ -15,3 +15,21 @@
 5. Every paid bill gets a receipt, no other bill does, and any second receipt is marked as a copy.
 6. The day doesn't close while a sale is in doubt.
 7. Closing the day lists every payment on which the till and the processor disagree, and no other.
+
+## Other rules
+- One bill is open at a time, and it's abandoned if the input ends.
+- A card that's declined or unanswered leaves the bill open for another. A late approval is ignored.
+- A sale is final once its last approval is saved. It gets its receipt even if the confirmation goes
+  unacknowledged, and there are no refunds.
+- Unacknowledged reversals and confirmations are all sent again at each start and each close. In
+  between, the till tries them in turn every 5 seconds. They don't stop new sales.
+- A refused line changes no bill, and the lines after it still run.
+- The day stays open if the processor doesn't send its totals.
+- Money that the processor still holds unconfirmed is listed as a difference, and isn't in its total.
+- Days are numbered from 1, and end only with `close`, whatever the clock says.
+- An amount is above zero and in whole cents. A card's name is a letter and then letters, digits or
+  dashes, so that a real card number is refused.
+- One till runs in a folder at a time. It stops at once if it can't save or print, and a signal such
+  as Ctrl-C counts as a power cut.
+- A torn last record of a journal is dropped, and earlier damage stops the till from starting.
+  Journals are never trimmed.

@@ -2,7 +2,7 @@
 import bytes { Bytes }
 import ./money { Amount, Money }
 
-// The name of a made-up card. It begins with a letter, so a real card's number is never saved.
+// The name of a made-up card. It begins with a letter, so that a real card's number is refused.
 pub type Card = Text where is_card_name(it)
 
 fn is_card_name(name: Str) -> Bool {

@@ -105,7 +105,7 @@ fn Till.cancel(edit self, at: Size) {
 }
 
 // Sends what the processor is owed for a sale, and prints what the customer is owed. A receipt
-// doesn't wait for acknowledgments, since the sale was final once its last approval was saved.
+// comes out even if the processor is silent, since a sale is final once its last approval is saved.
 fn Till.settle(edit self, at: Size) {
   for (reference, advice) in @saved.book.advices_owed(at) {
     if not @advise(reference, advice) {
