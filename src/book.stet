@@ -70,6 +70,15 @@ pub fn Book.apply(edit self, event: Event) {
 
   claim if @day == old @day { @sales.size >= old @sales.size }
 
+  // Whatever else happens that day, only its own acknowledgment ends a reversal.
+  claim every at, sale in old @sales {
+    every position, part in sale.parts {
+      if part.stage is :reversing and event != :stepped(at, :reversed(position)) {
+        @sales[at].parts[position].stage is :reversing
+      }
+    }
+  }
+
   match event {
     :began(total) => {
       if @open_sale() is some(at) { fail @unfinished(at) }
