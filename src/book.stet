@@ -52,6 +52,12 @@ pub type Book { pub readonly day: Size, pub readonly sales: List<Sale> }
 
 pub fn Book.new() -> Book { Book { day: 1, sales: [] } }
 
+// The payment of today that a reference names, if there is one.
+pub spec fn Book.part(self, reference: Reference) -> Part? {
+  if reference.day != @day or reference.sale >= @sales.size { return none }
+  @sales[reference.sale].parts.get(reference.part)
+}
+
 pub fn Book.apply(edit self, event: Event) {
   claim if fails { self == old self }
 
@@ -69,6 +75,13 @@ pub fn Book.apply(edit self, event: Event) {
   }
 
   claim if @day == old @day { @sales.size >= old @sales.size }
+
+  // All day, a reference names the same card and amount.
+  claim every reference: Reference {
+    if event is not :closed and (old self).part(reference) is some(was) {
+      @part(reference) is some(part) and part.card == was.card and part.amount == was.amount
+    }
+  }
 
   // Whatever else happens that day, only its own acknowledgment ends a reversal.
   claim every at, sale in old @sales {

@@ -1,4 +1,4 @@
-// The command line.
+// The command line, and then the rules on what the whole program may send, save and print.
 import cli
 import io
 import ./book { Stage }
@@ -6,18 +6,9 @@ import ./cashier
 import ./history
 import ./link { Link }
 import ./processor
+import ./sale { Part }
 import ./saved_book { SavedBook }
 import ./till { Till }
-
-// A request for approval is saved before it's sent, and the link is the only way to send one.
-claim before Link.ask(_, request) {
-  if request is :authorize(reference, card, amount) {
-    last SavedBook.record(_, event) returned _
-      and event == :stepped(reference.sale, :requested(card, amount))
-  }
-}
-
-claim never uses network except [Link.ask]
 
 // A card terminal that reverses any sale it can't be sure of.
 type Mode =
@@ -52,4 +43,16 @@ fn run(mode: Mode) -> u8 {
 fn main() -> u8 {
   mode = cli.read<Mode>("till") catch e { return cli.report(e) }
   run(mode) catch e { io.report(3, "till: {e}") }
+}
+
+// The link is the only way to reach the processor.
+claim never uses network except [Link.ask]
+
+// A request for approval is saved before it's sent, under the reference that a reversal would name.
+claim before Link.ask(_, request) {
+  if request is :authorize(reference, card, amount) {
+    last SavedBook.record(saved, event) returned _
+      and event == :stepped(reference.sale, :requested(card, amount))
+      and saved.book.part(reference) == Part { card, amount, stage: :requested }
+  }
 }
