@@ -1,7 +1,7 @@
 // The till's record of the day. It's rebuilt at each start from the events in the journal.
 import bytes { Bytes }
 import ./money { Amount }
-import ./protocol { Reference }
+import ./protocol { Reference, rank_of }
 import ./sale { Advice, Part, Refusal, Sale, Step }
 
 pub type Event = began(total: Amount) | stepped(sale: Size, step: Step) | closed
@@ -58,6 +58,21 @@ pub spec fn Book.part(self, reference: Reference) -> Part? {
   @sales[reference.sale].parts.get(reference.part)
 }
 
+// No reference that this book has given out, today or earlier, ranks above this.
+pub spec fn Book.latest_rank(self) -> Int {
+  claim every reference: Reference {
+    if reference.day < @day or @part(reference) is not none { reference.rank() <= result }
+  }
+
+  rank_of(@day, @sales.size, @sales.last()?.parts.size else 0)
+}
+
+pub spec fn Book.matches_except(self, was: Book, changed: Size) -> Bool {
+  @day == was.day
+    and @sales.size == was.sales.size
+    and every at, sale in was.sales { at == changed or @sales[at] == sale }
+}
+
 pub fn Book.apply(edit self, event: Event) {
   claim if fails { self == old self }
 
@@ -75,6 +90,17 @@ pub fn Book.apply(edit self, event: Event) {
   }
 
   claim if @day == old @day { @sales.size >= old @sales.size }
+
+  // A request becomes its sale's next part.
+  claim if succeeds and event is :stepped(at, :requested(card, amount)) {
+    @sales[at].parts == (old @sales)[at].parts + [Part { card, amount, stage: :requested }]
+  }
+
+  // A step changes only its own sale.
+  claim if event is :stepped(at, _) { @matches_except(old self, at) }
+
+  // A reference that has been given out is never free again.
+  claim @latest_rank() >= (old self).latest_rank()
 
   // All day, a reference names the same card and amount.
   claim every reference: Reference {

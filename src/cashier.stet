@@ -2,6 +2,7 @@
 import io
 import tasks
 import ./money { Amount }
+import ./rules { uses_new_references }
 import ./sale { Card, Refusal }
 import ./book { Unfinished }
 import ./till { Obstacle, Till }
@@ -32,6 +33,8 @@ fn parse_card(word: Str) -> Card { Card.of(word) else fail Typo.card }
 
 // Returns any complaint for the cashier. A failure has to stop the till.
 fn obey(edit till: Till, line: Str) -> LogLine? {
+  claim uses_new_references(old till.saved.book, till.saved.book)
+
   if line.is_blank() { return none }
   {
     match parse_order(line) {
@@ -58,6 +61,8 @@ pub fn serve(edit till: Till) -> Bool {
   var input = io.stdin(), line_number = 0, has_complained = false
   var retry_at = Clock.monotonic() + retry_interval
   loop {
+    invariant uses_new_references(old till.saved.book, till.saved.book)
+
     time_left = retry_at - Clock.monotonic()
     if time_left <= 0s {
       till.retry()

@@ -6,7 +6,7 @@ import ./cashier
 import ./history
 import ./link { Link }
 import ./processor
-import ./sale { Part }
+import ./rules
 import ./saved_book { SavedBook }
 import ./till { Till }
 
@@ -49,10 +49,20 @@ fn main() -> u8 {
 claim never uses network except [Link.ask]
 
 // A request for approval is saved before it's sent, under the reference that a reversal would name.
+claim before Link.ask(_, request) { rules.is_saved_first(request) }
+
+// References only rise, so a run never asks for a payment twice. Nor does it ask for one that an
+// earlier run saved.
 claim before Link.ask(_, request) {
-  if request is :authorize(reference, card, amount) {
-    last SavedBook.record(saved, event) returned _
-      and event == :stepped(reference.sale, :requested(card, amount))
-      and saved.book.part(reference) == Part { card, amount, stage: :requested }
+  if request is :authorize(reference, _, _) {
+    every Link.ask(_, earlier) returned _ {
+      if earlier is :authorize(asked, _, _) { asked.rank() < reference.rank() }
+    }
+  }
+}
+
+claim before Link.ask(_, request) {
+  if request is :authorize(reference, _, _) {
+    every SavedBook.open returned found { found.book.latest_rank() < reference.rank() }
   }
 }

@@ -8,6 +8,10 @@ import ./sale { Advice, Card }
 // shown counting from 1, as in "1-3-2".
 pub data Reference { day: Size, sale: Size, part: Size }
 
+// Puts references in the order in which the till gives them out.
+pub spec fn Reference.rank(self) -> Int { rank_of(@day, @sale + 1, @part + 1) }
+pub spec fn rank_of(day: Int, sale: Int, part: Int) -> Int { (day << 128) + (sale << 64) + part }
+
 pub Reference is Shown {
   fn text(self) -> Text { "{@day}-{@sale + 1}-{@part + 1}" }
 }

@@ -5,10 +5,12 @@ import ./link { Link }
 import ./money { Amount }
 import ./protocol { Reference }
 import ./receipt
+import ./rules { is_saved_first, uses_new_references }
 import ./sale { Advice, Card, Step }
 import ./saved_book { SavedBook }
 
-pub type Till { saved: SavedBook, link: Link, retries: Size = 0 }
+pub type Till { pub readonly saved: SavedBook, link: Link, retries: Size = 0 }
+  claim every method { uses_new_references(old @saved.book, @saved.book) }
 
 pub table Obstacle | message: LogLine {
   no_open_sale     | "no sale is open"
@@ -20,6 +22,8 @@ pub fn Till.new(take saved: SavedBook, take link: Link) -> Till { Till { saved, 
 // Announces and carries out the decision about each sale that the last run left unfinished.
 pub fn Till.recover(edit self) {
   for at in 0..@saved.book.sales.size {
+    invariant uses_new_references(old @saved.book, @saved.book)
+
     recovery = @saved.book.sales[at].recovery() else continue
     @show_sale(at, "left unfinished, decided to {recovery.name}")
     match recovery {
@@ -36,6 +40,8 @@ pub fn Till.begin_sale(edit self, total: Amount) {
 
 // Asks a card for an amount, or for all that's due.
 pub fn Till.take_card(edit self, card: Card, share: Amount?) {
+  claim before Link.ask(_, request) { is_saved_first(request) }
+
   at = @open_sale()
   amount: Amount = share else @saved.book.sales[at].due
   part = @saved.book.sales[at].parts.size
@@ -56,7 +62,12 @@ pub fn Till.abandon_sale(edit self) { @cancel(@open_sale()) }
 
 // Returns whether the processor agrees on every payment. The day closes either way.
 pub fn Till.close_day(edit self) -> Bool {
-  for at in 0..@saved.book.sales.size { @settle(at) }
+  for at in 0..@saved.book.sales.size {
+    invariant uses_new_references(old @saved.book, @saved.book)
+
+    @settle(at)
+  }
+
   @saved.book.check_finished()
 
   day = @saved.book.day
@@ -76,6 +87,8 @@ pub fn Till.retry(edit self) {
   var owed = List<(Reference, Advice)>()
   for at in 0..@saved.book.sales.size { owed.append(@saved.book.advices_owed(at)) }
   for turn in 0..owed.size {
+    invariant uses_new_references(old @saved.book, @saved.book)
+
     (reference, advice) = owed[(@retries + turn) % owed.size]
     if not @advise(reference, advice) { break }
   }
@@ -108,6 +121,8 @@ fn Till.cancel(edit self, at: Size) {
 // comes out even if the processor is silent, since a sale is final once its last approval is saved.
 fn Till.settle(edit self, at: Size) {
   for (reference, advice) in @saved.book.advices_owed(at) {
+    invariant uses_new_references(old @saved.book, @saved.book)
+
     if not @advise(reference, advice) {
       @show_part(reference, "in doubt, will {advice.name} it again")
     }
