@@ -30,8 +30,22 @@ fn Pipes.start(folder: Path) -> Pipes {
   Pipes { child, input, output, lines: streams.LineReader.new(system.no_limit) }
 }
 
+// Whether this is the latest reply that was read from the processor.
+spec fn has_heard(reply: Reply) -> Bool {
+  last json.decode<Reply> returned heard and identical(heard, reply)
+}
+
 // Returns none if the reply doesn't come in time. After a failure, the pipes can't be used again.
 fn Pipes.exchange(edit self, call: Call, timeout: Duration) -> Answer? {
+  // The call is written once, as it was given.
+  claim net.Conn.add.calls.size <= 1
+  claim before net.Conn.add(_, line) {
+    line.strip_suffix("\n") is some(text) and json.spells(text, call)
+  }
+
+  // An answer is what the processor's reply to that very call said.
+  claim if succeeds and result is some(answer) { has_heard(Reply { trace: call.trace, answer }) }
+
   tasks.limit_waits(timeout, () => {
     @input.add(json.encode(call) + "\n")
     loop {
@@ -54,6 +68,17 @@ pub fn Link.new(folder: Path, timeout: Duration) -> Link { Link { folder, timeou
 // Sends a request once, starting the processor if it isn't running. Returns none if there's no
 // answer, and then the processor may or may not have acted on it.
 pub fn Link.ask(edit self, request: Request) -> Answer? {
+  claim never uses network.io except [Pipes.exchange]
+  claim Pipes.exchange.calls.size <= 1
+
+  // Each call has a new trace number, so only the reply to this request can answer it.
+  claim @last_trace == old @last_trace + 1
+  claim before Pipes.exchange(_, call, _) {
+    call.trace == old @last_trace + 1 and call.request == request
+  }
+
+  claim if result is some(answer) { has_heard(Reply { trace: @last_trace, answer }) }
+
   @last_trace += 1
   {
     var pipes = @pipes.take() else Pipes.start(@folder)

@@ -1,7 +1,8 @@
 // These tests run the real main on a simulated machine.
+import io
 import json
 import server/scenarios {
-  CommandResult, check_concurrent, main_host, run_command, start_command, wait,
+  CommandResult, check_concurrent, main_host, read_file, run_command, start_command, wait,
 }
 import ./money { Money }
 import ./protocol { Answer, Call, Reference, Reply, Request }
@@ -93,6 +94,72 @@ test "a lost request, a lost answer and a late answer are all reversed" with sce
     expect result.stdout.contains("1-1-1 {card} 5.00: reversed")
     expect not result.stdout.contains("approved")
   })
+}
+
+// Runs a scene in which the processor writes whatever `respond` makes of each call, or quits on
+// none.
+fn with_processor(respond: concurrent fn(Call) -> Text?, scene: fn()) {
+  scenarios.run(
+    main,
+    autostart: false,
+    other_programs: _ => {
+      play_processor(respond) catch _ { return 1 }
+      0
+    },
+    scene,
+  )
+}
+
+// Keeps each call in the file "heard".
+fn play_processor(respond: fn(Call) -> Text?) {
+  var input = io.stdin()
+  while input.read_line() is some(line) {
+    call = json.decode<Call>(line)
+    io.append_lines("heard", json.encode(call) + "\n")
+    io.write_stdout(respond(call) else return)
+  }
+}
+
+fn requests_heard() -> List<Request> {
+  heard = read_file("heard") else panic("the processor heard nothing")
+  heard.lines().map(line => (json.try_decode<Call>(line) else panic("that isn't a call")).request)
+}
+
+fn reply_line(trace: Int, answer: Answer) -> Text { json.encode(Reply { trace, answer }) + "\n" }
+
+fn saved_stages() -> Text {
+  run_command("journal shop").stdout.lines().map(line => line.cut(' ').0).join(" ")
+}
+
+test "a reply to an earlier or a later call isn't taken for the answer" with scenarios {
+  offset = each(-1, 1)
+  with_processor(
+    call => reply_line(call.trace + offset, :approved) + reply_line(call.trace, :declined),
+    () => {
+      expect run_till("sale 5; card ann; card bob").exit_code == 0
+      expect saved_stages() == "began requested declined requested declined abandoned"
+    },
+  )
+}
+
+test "a request that breaks the pipes is reversed, and isn't sent again" with scenarios {
+  wreck: Str? = each(none, "nonsense\n")
+  with_processor(
+    call => {
+      if call.request is :authorize(_, _, _) {
+        "{try wreck}"
+      } else {
+        reply_line(call.trace, :acknowledged)
+      }
+    },
+    () => {
+      result = run_till("sale 5; card ann")
+      expect result.exit_code == 0 and result.stderr.contains("till: lost the processor")
+      expect requests_heard()
+        == [:authorize(first_payment, "ann", 5), :advise(first_payment, :reverse)]
+      expect saved_stages() == "began requested unanswered reversed abandoned"
+    },
+  )
 }
 
 test "a line that's refused changes nothing, and the till goes on" with scenarios {
