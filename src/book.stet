@@ -163,14 +163,41 @@ pub fn Book.describe(self, reference: Reference) -> Text {
   "{reference} {part.card} {part.amount}"
 }
 
+// Whether the processor has yet to acknowledge that this payment is to be taken, or given back.
+pub spec fn Book.owes(self, reference: Reference, advice: Advice) -> Bool {
+  part = @part(reference) else return false
+  match advice {
+    :confirm => part.stage is :approved and @sales[reference.sale].due == 0
+    :reverse => part.stage is :reversing
+  }
+}
+
+pub spec fn names_each_once(advices: [(Reference, Advice)]) -> Bool {
+  every later in 0..advices.size {
+    every earlier in 0..later { advices[earlier].0 != advices[later].0 }
+  }
+}
+
 // Returns the confirmations and reversals of one sale that haven't been acknowledged.
 pub fn Book.advices_owed(self, at: Size) -> List<(Reference, Advice)> {
-  claim every position, part in @sales[at].parts {
-    if part.stage is :reversing { result.has((@reference(at, position), :reverse)) }
+  claim every reference: Reference {
+    every advice: Advice {
+      result.has((reference, advice)) == (reference.sale == at and @owes(reference, advice))
+    }
   }
+
+  claim names_each_once(result)
 
   var owed = List<(Reference, Advice)>()
   for part in 0..@sales[at].parts.size {
+    invariant names_each_once(owed) and every item in owed { item.0.part < part }
+    invariant every reference: Reference {
+      every advice: Advice {
+        owed.has((reference, advice))
+          == (reference.sale == at and reference.part < part and @owes(reference, advice))
+      }
+    }
+
     if @sales[at].advice_owed(part) is some(advice) { owed.push((@reference(at, part), advice)) }
   }
 

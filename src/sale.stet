@@ -193,11 +193,21 @@ pub type Recovery =
   | reprint
   | reverse  // The sale stands, but a card that was tried along the way may be charged.
 
+spec fn Sale.has_part(self, stage: PartStage) -> Bool {
+  any part in @parts { part.stage == stage }
+}
+
 // Decides what to do with this sale on a restart. Returns none if it's finished.
 pub fn Sale.recovery(self) -> Recovery? {
   // A customer who has paid never loses the sale, and one who hasn't is never charged or given a
   // receipt.
   claim if result is some(recovery) { (recovery is :cancel) == (@due > 0) }
+
+  // A paid sale's money comes first, then its receipt, and then any card that was given up on.
+  claim (result == :confirm) == (@due == 0 and @has_part(:approved))
+  claim (result == :reprint) == (@stage is :paid | :printing and not @has_part(:approved))
+  claim (result == :reverse)
+    == (@stage is :printed and not @has_part(:approved) and @has_part(:reversing))
 
   // A sale is left alone only once every card's fate is agreed, and any receipt is out.
   claim (result is none)
