@@ -203,3 +203,26 @@ pub fn Book.advices_owed(self, at: Size) -> List<(Reference, Advice)> {
 
   owed
 }
+
+pub fn Book.all_advices_owed(self) -> List<(Reference, Advice)> {
+  claim names_each_once(result)
+  claim every reference: Reference {
+    every advice: Advice { result.has((reference, advice)) == @owes(reference, advice) }
+  }
+
+  var owed = List<(Reference, Advice)>()
+  for at in 0..@sales.size {
+    invariant names_each_once(owed) and every item in owed { item.0.sale < at }
+    invariant every reference: Reference {
+      every advice: Advice {
+        owed.has((reference, advice)) == (reference.sale < at and @owes(reference, advice))
+      }
+    }
+
+    more = @advices_owed(at)
+    prove every item in more { more.has((item.0, item.1)) and item.0.sale == at }
+    owed.append(more)
+  }
+
+  owed
+}

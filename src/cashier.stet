@@ -1,8 +1,9 @@
 // Reads the cashier's commands from standard input, and passes them to the till.
 import io
 import tasks
+import ./link { Link }
 import ./money { Amount }
-import ./rules { uses_new_references }
+import ./rules { outranks_requests, uses_new_references }
 import ./sale { Card, Refusal }
 import ./book { Unfinished }
 import ./till { Obstacle, Till }
@@ -34,6 +35,11 @@ fn parse_card(word: Str) -> Card { Card.of(word) else fail Typo.card }
 // Returns any complaint for the cashier. A failure has to stop the till.
 fn obey(edit till: Till, line: Str) -> LogLine? {
   claim uses_new_references(old till.saved.book, till.saved.book)
+  claim before Link.ask(_, request) {
+    if request is :authorize(reference, _, _) {
+      (old till.saved.book).latest_rank() < reference.rank() and outranks_requests(reference)
+    }
+  }
 
   if line.is_blank() { return none }
   {

@@ -45,8 +45,9 @@ fn main() -> u8 {
   run(mode) catch e { io.report(3, "till: {e}") }
 }
 
-// The link is the only way to reach the processor.
+// There's one way to reach the processor, so nothing gets around what Till.ask requires.
 claim never uses network except [Link.ask]
+claim never uses Link.ask except [Till.ask]
 
 // A request for approval is saved before it's sent, under the reference that a reversal would name.
 claim before Link.ask(_, request) { rules.is_saved_first(request) }
@@ -54,11 +55,7 @@ claim before Link.ask(_, request) { rules.is_saved_first(request) }
 // References only rise, so a run never asks for a payment twice. Nor does it ask for one that an
 // earlier run saved.
 claim before Link.ask(_, request) {
-  if request is :authorize(reference, _, _) {
-    every Link.ask(_, earlier) returned _ {
-      if earlier is :authorize(asked, _, _) { asked.rank() < reference.rank() }
-    }
-  }
+  if request is :authorize(reference, _, _) { rules.outranks_requests(reference) }
 }
 
 claim before Link.ask(_, request) {

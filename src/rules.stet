@@ -1,7 +1,7 @@
 // The questions that claims ask about what the till has saved, sent and printed so far.
 import ./book { Book }
 import ./link { Link }
-import ./protocol { Request }
+import ./protocol { Reference, Request }
 import ./sale { Part }
 import ./saved_book { SavedBook }
 
@@ -10,6 +10,13 @@ pub spec fn is_saved_first(request: Request) -> Bool {
     last SavedBook.record(saved, event) returned _
       and event == :stepped(reference.sale, :requested(card, amount))
       and saved.book.part(reference) == Part { card, amount, stage: :requested }
+  }
+}
+
+// Whether a reference comes after that of every request so far.
+pub spec fn outranks_requests(reference: Reference) -> Bool {
+  every Link.ask(_, earlier) returned _ {
+    if earlier is :authorize(asked, _, _) { asked.rank() < reference.rank() }
   }
 }
 

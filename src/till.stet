@@ -3,14 +3,14 @@ import io
 import ./closing
 import ./link { Link }
 import ./money { Amount }
-import ./protocol { Reference }
+import ./protocol { Answer, Reference, Request }
 import ./receipt
 import ./rules { is_saved_first, uses_new_references }
 import ./sale { Advice, Card, Step }
 import ./saved_book { SavedBook }
 
 pub type Till { pub readonly saved: SavedBook, link: Link, retries: Size = 0 }
-  claim every method { uses_new_references(old @saved.book, @saved.book) }
+  claim every method except [ask] { uses_new_references(old @saved.book, @saved.book) }
 
 pub table Obstacle | message: LogLine {
   no_open_sale     | "no sale is open"
@@ -48,7 +48,7 @@ pub fn Till.take_card(edit self, card: Card, share: Amount?) {
   reference = @saved.book.reference(at, part)
 
   @saved.record(:stepped(at, :requested(card, amount)))
-  match @link.ask(:authorize(reference, card, amount)) {
+  match @ask(:authorize(reference, card, amount)) {
     :approved => @note(reference, :approved(part), "approved")
     :declined => @note(reference, :declined(part), "declined")
     else => @note(reference, :unanswered(part), "no answer")
@@ -71,7 +71,7 @@ pub fn Till.close_day(edit self) -> Bool {
   @saved.book.check_finished()
 
   day = @saved.book.day
-  some(:statement(theirs)) = @link.ask(:statement(day)) else fail Obstacle.no_statement
+  some(:statement(theirs)) = @ask(:statement(day)) else fail Obstacle.no_statement
   ours = closing.expected_statement(@saved.book)
 
   // The report comes first, so that a power cut can't close the day with its differences unseen.
@@ -84,9 +84,17 @@ pub fn Till.close_day(edit self) -> Bool {
 // Sends unacknowledged advices again. It stops at the first silence, so that the cashier waits for
 // one timeout at most, and starts further on each time, so that a stuck one can't block the rest.
 pub fn Till.retry(edit self) {
-  var owed = List<(Reference, Advice)>()
-  for at in 0..@saved.book.sales.size { owed.append(@saved.book.advices_owed(at)) }
+  owed = @saved.book.all_advices_owed()
+  prove every item in owed {
+    owed.has((item.0, item.1)) and @saved.book.owes(item.0, item.1)
+  }
+
   for turn in 0..owed.size {
+    invariant every later in turn..owed.size {
+      (reference, advice) = owed[(@retries + later) % owed.size]
+      @saved.book.owes(reference, advice)
+    }
+
     invariant uses_new_references(old @saved.book, @saved.book)
 
     (reference, advice) = owed[(@retries + turn) % owed.size]
@@ -120,7 +128,13 @@ fn Till.cancel(edit self, at: Size) {
 // Sends what the processor is owed for a sale, and prints what the customer is owed. A receipt
 // comes out even if the processor is silent, since a sale is final once its last approval is saved.
 fn Till.settle(edit self, at: Size) {
-  for (reference, advice) in @saved.book.advices_owed(at) {
+  owed = @saved.book.advices_owed(at)
+  prove every item in owed {
+    owed.has((item.0, item.1)) and @saved.book.owes(item.0, item.1)
+  }
+
+  for turn, (reference, advice) in owed {
+    invariant every later in turn..owed.size { @saved.book.owes(owed[later].0, owed[later].1) }
     invariant uses_new_references(old @saved.book, @saved.book)
 
     if not @advise(reference, advice) {
@@ -134,14 +148,30 @@ fn Till.settle(edit self, at: Size) {
 // Returns whether the processor acknowledged it.
 fn Till.advise(edit self, reference: Reference, advice: Advice) -> Bool {
   require @saved.book.sales[reference.sale].advice_owed(reference.part) == advice
+  proved require @saved.book.owes(reference, advice)
+  claim if succeeds {
+    every other: Reference {
+      every kind: Advice {
+        @saved.book.owes(other, kind)
+          == ((old @saved.book).owes(other, kind) and not (result and other == reference))
+      }
+    }
+  }
 
-  if @link.ask(:advise(reference, advice)) != :acknowledged { return false }
+  if @ask(:advise(reference, advice)) != :acknowledged { return false }
   match advice {
     :confirm => @note(reference, :confirmed(reference.part), "confirmed")
     :reverse => @note(reference, :reversed(reference.part), "reversed")
   }
 
   true
+}
+
+fn Till.ask(edit self, request: Request) -> Answer? {
+  // The processor is only told to take or give back what the book says that it should.
+  proved require if request is :advise(reference, advice) { @saved.book.owes(reference, advice) }
+
+  @link.ask(request)
 }
 
 fn Till.print_receipt(edit self, at: Size) {
