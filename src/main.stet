@@ -63,3 +63,8 @@ claim before Link.ask(_, request) {
     every SavedBook.open returned found { found.book.latest_rank() < reference.rank() }
   }
 }
+
+// What's saved about a payment is what the processor has just said about that very payment.
+claim before SavedBook.record(saved, event) {
+  if event is :stepped(at, step) { rules.matches_answer(saved.book.day, at, step) }
+}

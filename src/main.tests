@@ -142,6 +142,24 @@ test "a reply to an earlier or a later call isn't taken for the answer" with sce
   )
 }
 
+test "an answer of the wrong kind counts as no answer" with scenarios {
+  stories: [(Answer, Str); 4] = [
+    (:approved, "began requested approved printing printed"),
+    (:declined, "began requested declined abandoned"),
+    (:acknowledged, "began requested unanswered reversed abandoned"),
+    (:statement(Map()), "began requested unanswered abandoned"),
+  ]
+
+  (answer, stages) = stories[each(0..stories.size)]
+  with_processor(
+    call => reply_line(call.trace, answer),
+    () => {
+      expect run_till("sale 5; card ann; abandon; close").exit_code == 1
+      expect saved_stages() == stages
+    },
+  )
+}
+
 test "a request that breaks the pipes is reversed, and isn't sent again" with scenarios {
   wreck: Str? = each(none, "nonsense\n")
   with_processor(

@@ -2,7 +2,7 @@
 import ./book { Book }
 import ./link { Link }
 import ./protocol { Reference, Request }
-import ./sale { Part }
+import ./sale { Advice, Part, Step }
 import ./saved_book { SavedBook }
 
 pub spec fn is_saved_first(request: Request) -> Bool {
@@ -28,4 +28,27 @@ pub spec fn uses_new_references(was: Book, book: Book) -> Bool {
         was.latest_rank() < reference.rank() <= book.latest_rank()
       }
     }
+}
+
+// Whether the processor's latest answer bears out what this step of a sale says about a payment.
+pub spec fn matches_answer(day: Size, sale: Size, step: Step) -> Bool {
+  match step {
+    :approved(part) =>
+      was_just_asked(Reference { day, sale, part }) and last Link.ask returned some(:approved)
+    :declined(part) =>
+      was_just_asked(Reference { day, sale, part }) and last Link.ask returned some(:declined)
+    :unanswered(part) => was_just_asked(Reference { day, sale, part })
+      and not last Link.ask returned some(:approved | :declined)
+    :confirmed(part) => was_just_acknowledged(Reference { day, sale, part }, :confirm)
+    :reversed(part) => was_just_acknowledged(Reference { day, sale, part }, :reverse)
+    :requested(_, _) | :abandoned | :printing | :printed => true
+  }
+}
+
+spec fn was_just_asked(reference: Reference) -> Bool {
+  last Link.ask(_, request) returned _ and request is :authorize(asked, _, _) and asked == reference
+}
+
+spec fn was_just_acknowledged(reference: Reference, advice: Advice) -> Bool {
+  last Link.ask(_, request) returned some(:acknowledged) and request == :advise(reference, advice)
 }

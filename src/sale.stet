@@ -124,6 +124,20 @@ pub fn Sale.apply(edit self, step: Step) {
     if was.stage is :reversing and step != :reversed(at) { @parts[at].stage is :reversing }
   }
 
+  // A part only reaches a stage that stands for an answer by the step that records that answer.
+  claim every at, part in @parts {
+    if (old @parts).get(at)?.stage != part.stage {
+      match part.stage {
+        :requested => step == :requested(part.card, part.amount) and at == old @parts.size
+        :approved => step == :approved(at)
+        :declined => step == :declined(at)
+        :confirmed => step == :confirmed(at)
+        :reversing => step == :unanswered(at) or step is :abandoned
+        :reversed => step == :reversed(at)
+      }
+    }
+  }
+
   // An open bill can always be abandoned, which reverses every part that may have been approved.
   claim if step is :abandoned and old @stage is :open {
     succeeds and @stage is :canceled and every at, was in old @parts {
