@@ -273,6 +273,32 @@ test "reversals are repeated until they're acknowledged, while the cashier types
   })
 }
 
+// Ignores all calls about the first payment, and any advice among the first nine calls.
+fn respond_reluctantly(call: Call) -> Text? {
+  match call.request {
+    :authorize(reference, _, _) if reference != first_payment => reply_line(call.trace, :approved)
+    :advise(reference, _) if reference != first_payment and call.trace > 9 =>
+      reply_line(call.trace, :acknowledged)
+    else => ""
+  }
+}
+
+test "a reversal that's never acknowledged doesn't hold up another sale's confirmation"
+    with scenarios {
+  with_processor(respond_reluctantly, () => {
+    process = start_command("run shop")
+    process.type_text("sale 5\ncard ann\nabandon\nsale 7\ncard bob\n")
+    wait(1m)
+    expect saved_stages()
+      == "began requested unanswered abandoned began requested approved printing printed confirmed"
+
+    // The reversal goes on alone. A round takes the timeout of 2s, and then a pause of 5s.
+    heard = requests_heard().size
+    wait(70s)
+    expect requests_heard()[heard..] == List.filled(10, Request.advise(first_payment, :reverse))
+  })
+}
+
 test "a reversal is repeated at each start until it's acknowledged" with scenarios {
   with_shop(() => {
     first = run_till("sale 5; card stubborn; card ann", "--timeout 1s")

@@ -52,3 +52,21 @@ spec fn was_just_asked(reference: Reference) -> Bool {
 spec fn was_just_acknowledged(reference: Reference, advice: Advice) -> Bool {
   last Link.ask(_, request) returned some(:acknowledged) and request == :advise(reference, advice)
 }
+
+// Whether the till has done all that it can for a sale: any receipt is out, and each confirmation
+// or reversal that's still owed has been sent.
+pub spec fn has_settled(book: Book, at: Size) -> Bool {
+  at < book.sales.size
+    and book.sales[at].stage is :open | :canceled | :printed
+    and every reference: Reference {
+      every advice: Advice {
+        if reference.sale == at and book.owes(reference, advice) { was_sent(reference, advice) }
+      }
+    }
+}
+
+pub spec fn was_sent(reference: Reference, advice: Advice) -> Bool {
+  any Link.ask(_, request) returned _ {
+    request is :advise(named, sent) and named == reference and sent == advice
+  }
+}

@@ -5,8 +5,8 @@ import ./link { Link }
 import ./money { Amount }
 import ./protocol { Answer, Reference, Request }
 import ./receipt
-import ./rules { is_saved_first, uses_new_references }
-import ./sale { Advice, Card, Step }
+import ./rules { has_settled, is_saved_first, uses_new_references, was_sent }
+import ./sale { Advice, Card, Sale, SaleStage, Step }
 import ./saved_book { SavedBook }
 
 pub type Till { pub readonly saved: SavedBook, link: Link, retries: Size = 0 }
@@ -19,9 +19,30 @@ pub table Obstacle | message: LogLine {
 
 pub fn Till.new(take saved: SavedBook, take link: Link) -> Till { Till { saved, link } }
 
+spec fn fate(sale: Sale) -> SaleStage {
+  if sale.due == 0 { :printed } else { :canceled }
+}
+
 // Announces and carries out the decision about each sale that the last run left unfinished.
 pub fn Till.recover(edit self) {
+  // Every paid bill ends up with its receipt, and every other is canceled.
+  claim if succeeds {
+    every at, was in old @saved.book.sales {
+      has_settled(@saved.book, at) and @saved.book.sales[at].stage == fate(was)
+    }
+  }
+
   for at in 0..@saved.book.sales.size {
+    invariant @saved.book.sales.size == old @saved.book.sales.size
+    invariant every other, was in old @saved.book.sales {
+      if other < at {
+        @saved.book.sales[other].stage == fate(was)
+      } else {
+        @saved.book.sales[other] == was
+      }
+    }
+
+    invariant every done in 0..at { has_settled(@saved.book, done) }
     invariant uses_new_references(old @saved.book, @saved.book)
 
     recovery = @saved.book.sales[at].recovery() else continue
@@ -41,6 +62,7 @@ pub fn Till.begin_sale(edit self, total: Amount) {
 // Asks a card for an amount, or for all that's due.
 pub fn Till.take_card(edit self, card: Card, share: Amount?) {
   claim before Link.ask(_, request) { is_saved_first(request) }
+  claim if succeeds { has_settled(@saved.book, @saved.book.sales.size - 1) }
 
   at = @open_sale()
   amount: Amount = share else @saved.book.sales[at].due
@@ -58,7 +80,14 @@ pub fn Till.take_card(edit self, card: Card, share: Amount?) {
   if @saved.book.open_sale() == at { @show_sale(at, "{@saved.book.sales[at].due} due") }
 }
 
-pub fn Till.abandon_sale(edit self) { @cancel(@open_sale()) }
+pub fn Till.abandon_sale(edit self) {
+  claim if succeeds {
+    @saved.book.sales.last()?.stage == :canceled
+      and has_settled(@saved.book, @saved.book.sales.size - 1)
+  }
+
+  @cancel(@open_sale())
+}
 
 // Returns whether the processor agrees on every payment. The day closes either way.
 pub fn Till.close_day(edit self) -> Bool {
@@ -84,12 +113,24 @@ pub fn Till.close_day(edit self) -> Bool {
 // Sends unacknowledged advices again. It stops at the first silence, so that the cashier waits for
 // one timeout at most, and starts further on each time, so that a stuck one can't block the rest.
 pub fn Till.retry(edit self) {
+  // Each round sends at least the advice whose turn it is.
+  claim if succeeds {
+    waiting = (old @saved.book).all_advices_owed()
+    @retries == old @retries + 1 and every at, (reference, advice) in waiting {
+      if at == old @retries % waiting.size { was_sent(reference, advice) }
+    }
+  }
+
   owed = @saved.book.all_advices_owed()
   prove every item in owed {
     owed.has((item.0, item.1)) and @saved.book.owes(item.0, item.1)
   }
 
   for turn in 0..owed.size {
+    invariant if turn > 0 {
+      was_sent(owed[@retries % owed.size].0, owed[@retries % owed.size].1)
+    }
+
     invariant every later in turn..owed.size {
       (reference, advice) = owed[(@retries + later) % owed.size]
       @saved.book.owes(reference, advice)
@@ -106,6 +147,14 @@ pub fn Till.retry(edit self) {
 
 // Abandons any open bill. Returns whether every sale is finished.
 pub fn Till.shut_down(edit self) -> Bool {
+  claim if succeeds {
+    every at, was in old @saved.book.sales {
+      if was.stage is :open {
+        @saved.book.sales[at].stage is :canceled and has_settled(@saved.book, at)
+      }
+    }
+  }
+
   if @saved.book.open_sale() is some(at) { @cancel(at) }
   for at, sale in @saved.book.sales {
     if sale.is_in_doubt() { @show_sale(at, "in doubt until the next start") }
@@ -117,6 +166,12 @@ pub fn Till.shut_down(edit self) -> Bool {
 fn Till.open_sale(self) -> Size { @saved.book.open_sale() else fail Obstacle.no_open_sale }
 
 fn Till.cancel(edit self, at: Size) {
+  proved require at < @saved.book.sales.size and @saved.book.sales[at].due > 0
+  claim @saved.book.matches_except(old @saved.book, at)
+  claim if succeeds {
+    has_settled(@saved.book, at) and @saved.book.sales[at].stage is :canceled
+  }
+
   if @saved.book.sales[at].stage is :open {
     @saved.record(:stepped(at, :abandoned))
     @show_sale(at, "canceled")
@@ -128,6 +183,13 @@ fn Till.cancel(edit self, at: Size) {
 // Sends what the processor is owed for a sale, and prints what the customer is owed. A receipt
 // comes out even if the processor is silent, since a sale is final once its last approval is saved.
 fn Till.settle(edit self, at: Size) {
+  claim @saved.book.matches_except(old @saved.book, at)
+  claim if succeeds { has_settled(@saved.book, at) }
+  claim if succeeds {
+    was = (old @saved.book).sales[at].stage
+    @saved.book.sales[at].stage == if was.is_paid { :printed } else { was }
+  }
+
   owed = @saved.book.advices_owed(at)
   prove every item in owed {
     owed.has((item.0, item.1)) and @saved.book.owes(item.0, item.1)
@@ -135,6 +197,15 @@ fn Till.settle(edit self, at: Size) {
 
   for turn, (reference, advice) in owed {
     invariant every later in turn..owed.size { @saved.book.owes(owed[later].0, owed[later].1) }
+    invariant @saved.book.matches_except(old @saved.book, at)
+    invariant @saved.book.sales[at].stage == (old @saved.book).sales[at].stage
+    invariant every done in 0..turn { was_sent(owed[done].0, owed[done].1) }
+    invariant every other: Reference {
+      every kind: Advice {
+        if @saved.book.owes(other, kind) { (old @saved.book).owes(other, kind) }
+      }
+    }
+
     invariant uses_new_references(old @saved.book, @saved.book)
 
     if not @advise(reference, advice) {
@@ -149,6 +220,9 @@ fn Till.settle(edit self, at: Size) {
 fn Till.advise(edit self, reference: Reference, advice: Advice) -> Bool {
   require @saved.book.sales[reference.sale].advice_owed(reference.part) == advice
   proved require @saved.book.owes(reference, advice)
+  claim was_sent(reference, advice)
+  claim @saved.book.matches_except(old @saved.book, reference.sale)
+  claim @saved.book.sales[reference.sale].stage == (old @saved.book).sales[reference.sale].stage
   claim if succeeds {
     every other: Reference {
       every kind: Advice {
@@ -175,6 +249,10 @@ fn Till.ask(edit self, request: Request) -> Answer? {
 }
 
 fn Till.print_receipt(edit self, at: Size) {
+  claim @saved.book.matches_except(old @saved.book, at)
+  claim @saved.book.sales[at].parts == (old @saved.book).sales[at].parts
+  claim if succeeds { @saved.book.sales[at].stage is :printed }
+
   is_copy = @saved.book.sales[at].stage is :printing
   if not is_copy { @saved.record(:stepped(at, :printing)) }
   io.write_stdout(receipt.render(@saved.book.sale_name(at), @saved.book.sales[at], is_copy))
