@@ -109,6 +109,18 @@ pub fn Book.apply(edit self, event: Event) {
     }
   }
 
+  // Printing begins once for each sale, and only `printed` ends it.
+  claim if succeeds and event is :stepped(at, :printing) {
+    (old @sales)[at].stage is :paid and @sales[at].stage is :printing
+  }
+
+  claim every at, sale in @sales {
+    was = (old @sales).get(at)?.stage else :open
+    (if was is :printing | :printed { sale.stage is :printing | :printed })
+      and (sale.stage is :printed)
+        == (was is :printed or (succeeds and event == :stepped(at, :printed)))
+  }
+
   // Whatever else happens that day, only its own acknowledgment ends a reversal.
   claim every at, sale in old @sales {
     every position, part in sale.parts {

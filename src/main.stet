@@ -6,6 +6,7 @@ import ./cashier
 import ./history
 import ./link { Link }
 import ./processor
+import ./receipt
 import ./rules
 import ./saved_book { SavedBook }
 import ./till { Till }
@@ -67,4 +68,14 @@ claim before Link.ask(_, request) {
 // What's saved about a payment is what the processor has just said about that very payment.
 claim before SavedBook.record(saved, event) {
   if event is :stepped(at, step) { rules.matches_answer(saved.book.day, at, step) }
+}
+
+// Every receipt is covered by the claims on Till.print_receipt.
+claim never uses receipt.render except [Till.print_receipt]
+
+// A sale only counts as printed once the whole of its own receipt has been written.
+claim before SavedBook.record(saved, event) {
+  if event is :stepped(at, :printed) {
+    last io.write_stdout(text) returned _ and rules.is_receipt_for(text, saved.book, at)
+  }
 }

@@ -248,6 +248,19 @@ test "a restart marks a receipt as a copy if it may have come out already" with 
   })
 }
 
+test "a receipt is a copy each time that the power fails again" with scenarios {
+  with_shop(() => {
+    first = run_till("sale 5; card declined; card ann", "--cut-before printed").stdout
+    original = first.lines().last_items(5).join("\n")
+    expect original.contains("RECEIPT 1-1\n")
+    for _ in 0..3 {
+      main_host().power_loss()
+      again = run_till("", "--cut-before printed").stdout
+      expect again.lines()[1..].join("\n") == original.replace("1-1", "1-1 (COPY)")
+    }
+  })
+}
+
 test "a till that can't print stops" with scenarios {
   with_shop(() => {
     process = start_command("run shop")

@@ -2,6 +2,7 @@
 import ./book { Book }
 import ./link { Link }
 import ./protocol { Reference, Request }
+import ./receipt
 import ./sale { Advice, Part, Step }
 import ./saved_book { SavedBook }
 
@@ -69,4 +70,14 @@ pub spec fn was_sent(reference: Reference, advice: Advice) -> Bool {
   any Link.ask(_, request) returned _ {
     request is :advise(named, sent) and named == reference and sent == advice
   }
+}
+
+// Whether this text is the latest receipt, and was made from this sale's name, cards and total.
+pub spec fn is_receipt_for(text: [u8], book: Book, at: Size) -> Bool {
+  last receipt.render(name, bill, _) returned rendered
+    and text == rendered.bytes
+    and at < book.sales.size
+    and name == "{book.day}-{at + 1}"
+    and bill.parts == book.sales[at].parts
+    and bill.total == book.sales[at].total
 }

@@ -5,7 +5,7 @@ import ./link { Link }
 import ./money { Amount }
 import ./protocol { Answer, Reference, Request }
 import ./receipt
-import ./rules { has_settled, is_saved_first, uses_new_references, was_sent }
+import ./rules { has_settled, is_receipt_for, is_saved_first, uses_new_references, was_sent }
 import ./sale { Advice, Card, Sale, SaleStage, Step }
 import ./saved_book { SavedBook }
 
@@ -77,6 +77,7 @@ pub fn Till.take_card(edit self, card: Card, share: Amount?) {
   }
 
   @settle(at)
+  prove at == @saved.book.sales.size - 1
   if @saved.book.open_sale() == at { @show_sale(at, "{@saved.book.sales[at].due} due") }
 }
 
@@ -252,6 +253,19 @@ fn Till.print_receipt(edit self, at: Size) {
   claim @saved.book.matches_except(old @saved.book, at)
   claim @saved.book.sales[at].parts == (old @saved.book).sales[at].parts
   claim if succeeds { @saved.book.sales[at].stage is :printed }
+
+  // One receipt comes out, and only for a bill that's paid.
+  claim io.write_stdout.calls.size <= 1
+  claim before io.write_stdout(text) {
+    is_receipt_for(text, old @saved.book, at) and (old @saved.book).sales[at].due == 0
+  }
+
+  // It's a copy unless `printing` has just been saved, which the book allows once for each sale.
+  claim before io.write_stdout(_) {
+    last receipt.render(_, _, is_marked) returned _
+      and is_marked
+        == not any SavedBook.record(_, event) returned _ { event == :stepped(at, :printing) }
+  }
 
   is_copy = @saved.book.sales[at].stage is :printing
   if not is_copy { @saved.record(:stepped(at, :printing)) }
