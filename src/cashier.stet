@@ -3,7 +3,7 @@ import io
 import tasks
 import ./link { Link }
 import ./money { Amount }
-import ./rules { outranks_requests, uses_new_references }
+import ./rules { is_new, is_saved_first, uses_new_references }
 import ./sale { Card, Refusal }
 import ./book { Unfinished }
 import ./till { Obstacle, Till }
@@ -36,9 +36,7 @@ fn parse_card(word: Str) -> Card { Card.of(word) else fail Typo.card }
 fn obey(edit till: Till, line: Str) -> LogLine? {
   claim uses_new_references(old till.saved.book, till.saved.book)
   claim before Link.ask(_, request) {
-    if request is :authorize(reference, _, _) {
-      (old till.saved.book).latest_rank() < reference.rank() and outranks_requests(reference)
-    }
+    is_saved_first(request) and is_new(request, old till.saved.book)
   }
 
   if line.is_blank() { return none }

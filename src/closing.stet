@@ -1,12 +1,50 @@
 // Compares the till's day with the processor's.
 import ./book { Book }
 import ./protocol { Charge, Reference, Statement }
+import ./sale { Part }
+
+spec fn charge_in(book: Book, reference: Reference) -> Charge? {
+  part = try book.part(reference)
+  if part.stage is :confirmed { :taken(part.amount) } else { none }
+}
+
+spec fn cents_confirmed(part: Part) -> Int {
+  if part.stage is :confirmed { part.amount.units } else { 0 }
+}
+
+spec fn cents_taken(statement: Statement) -> Int {
+  statement.values().sum(charge => if charge is :taken(amount) { amount.units } else { 0 })
+}
 
 // Returns the statement that the processor should have.
 pub fn expected_statement(book: Book) -> Statement {
+  // It has each of the day's confirmed payments, and nothing else.
+  claim every reference: Reference { result.get(reference) == charge_in(book, reference) }
+
+  // Once the day may close, that comes to the sum of its paid bills.
+  claim if book.first_unfinished() is none {
+    cents_taken(result) == book.sales.sum(sale => if sale.due == 0 { sale.total.units } else { 0 })
+  }
+
   var statement: Statement = Map()
   for at, sale in book.sales {
+    invariant every key: Reference {
+      statement.get(key) == if key.sale < at { charge_in(book, key) } else { none }
+    }
+
+    invariant cents_taken(statement)
+      == book.sales[..at].sum(done => done.parts.sum(part => cents_confirmed(part)))
+
     for position, part in sale.parts {
+      invariant every key: Reference {
+        statement.get(key)
+          == if (key.sale, key.part) < (at, position) { charge_in(book, key) } else { none }
+      }
+
+      invariant cents_taken(statement)
+        == book.sales[..at].sum(done => done.parts.sum(each => cents_confirmed(each)))
+          + sale.parts[..position].sum(each => cents_confirmed(each))
+
       if part.stage is :confirmed {
         statement[Reference { day: book.day, sale: at, part: position }] = :taken(part.amount)
       }
@@ -43,19 +81,40 @@ pub fn differences(ours: Statement, theirs: Statement) -> Set<Reference> {
 }
 
 pub fn report(day: Size, ours: Statement, theirs: Statement) -> Text {
-  found = differences(ours, theirs)
+  // After each side's totals, it has one line for each difference, and no other.
+  spec listed = differences(ours, theirs).keys()
+  claim result
+    == "totals for day {day}\n  till: {totals(ours)}\n  processor: {totals(theirs)}\n"
+      + "{listed.size.with_noun("difference")}\n"
+      + listed.flat_map(reference => difference_line(reference, ours, theirs).bytes)
+
+  found = differences(ours, theirs).keys()
   var text = "totals for day {day}\n  till: {totals(ours)}\n  processor: {totals(theirs)}\n"
   text += "{found.size.with_noun("difference", "differences")}\n"
-  for reference in found {
-    text += "  {reference}: till {describe(ours.get(reference))}"
-    text += ", processor {describe(theirs.get(reference))}\n"
+  spec heading = text
+  for at, reference in found {
+    invariant text
+      == heading + found[..at].flat_map(done => difference_line(done, ours, theirs).bytes)
+
+    text += difference_line(reference, ours, theirs)
   }
 
   text
 }
 
+fn difference_line(reference: Reference, ours: Statement, theirs: Statement) -> Text {
+  (till, processor) = (describe(ours.get(reference)), describe(theirs.get(reference)))
+  "  {reference}: till {till}, processor {processor}\n"
+}
+
 // Counts only the money that was taken. A day's sum may be too large for a Money.
 fn totals(statement: Statement) -> Text {
+  spec total = cents_taken(statement)
+  spec payments = statement.values().count(charge => charge is :taken(_))
+  claim result
+    == signed_decimal(total / 100)
+      + ".{(total % 100).zero_pad(2)} in {payments.with_noun("payment")}"
+
   var count = 0, cents: i128 = 0
   for _, charge in statement {
     :taken(amount) = charge else continue

@@ -79,3 +79,9 @@ claim before SavedBook.record(saved, event) {
     last io.write_stdout(text) returned _ and rules.is_receipt_for(text, saved.book, at)
   }
 }
+
+// A day only closes once it has been compared with the processor's statement of that same day, and
+// the whole report has been written.
+claim before SavedBook.record(saved, event) {
+  if event is :closed { rules.has_reported(saved.book) }
+}

@@ -359,6 +359,17 @@ test "the close lists what was done behind the till's back" with scenarios {
   })
 }
 
+test "a power cut after the report leaves the day to be closed again" with scenarios {
+  with_shop(() => {
+    _ = run_till("sale 5; card ann")
+    _ = ask_processor(:advise(first_payment, :reverse))
+    cut = run_till("close", "--cut-before closed")
+    expect cut.exit_code == 137 and cut.stdout.contains("1 difference\n")
+    main_host().power_loss()
+    expect run_till("close").stdout == "{cut.stdout}day 1 closed\n"
+  })
+}
+
 test "the day can't close with a sale open or in doubt" with scenarios {
   with_shop(() => {
     result = run_till("sale 5; close; card stubborn; abandon; close; close", "--timeout 1s")

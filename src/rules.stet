@@ -1,5 +1,7 @@
 // The questions that claims ask about what the till has saved, sent and printed so far.
+import io
 import ./book { Book }
+import ./closing
 import ./link { Link }
 import ./protocol { Reference, Request }
 import ./receipt
@@ -18,6 +20,13 @@ pub spec fn is_saved_first(request: Request) -> Bool {
 pub spec fn outranks_requests(reference: Reference) -> Bool {
   every Link.ask(_, earlier) returned _ {
     if earlier is :authorize(asked, _, _) { asked.rank() < reference.rank() }
+  }
+}
+
+// Whether any payment that this asks for is new, both to this earlier book and to the link.
+pub spec fn is_new(request: Request, was: Book) -> Bool {
+  if request is :authorize(reference, _, _) {
+    was.latest_rank() < reference.rank() and outranks_requests(reference)
   }
 }
 
@@ -80,4 +89,18 @@ pub spec fn is_receipt_for(text: [u8], book: Book, at: Size) -> Bool {
     and name == "{book.day}-{at + 1}"
     and bill.parts == book.sales[at].parts
     and bill.total == book.sales[at].total
+}
+
+// Whether the latest output compares this book with what the processor has just said of its day.
+pub spec fn has_reported(book: Book) -> Bool {
+  last closing.report(day, ours, theirs) returned report
+    and day == book.day
+    and last io.write_stdout(text) returned _
+    and text == report.bytes
+    and last closing.expected_statement(source) returned expected
+    and identical(source, book)
+    and identical(expected, ours)
+    and last Link.ask(_, request) returned some(:statement(heard))
+    and request == :statement(book.day)
+    and identical(heard, theirs)
 }

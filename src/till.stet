@@ -5,12 +5,17 @@ import ./link { Link }
 import ./money { Amount }
 import ./protocol { Answer, Reference, Request }
 import ./receipt
-import ./rules { has_settled, is_receipt_for, is_saved_first, uses_new_references, was_sent }
+import ./rules {
+  has_settled, is_new, is_receipt_for, is_saved_first, uses_new_references, was_sent,
+}
 import ./sale { Advice, Card, Sale, SaleStage, Step }
 import ./saved_book { SavedBook }
 
 pub type Till { pub readonly saved: SavedBook, link: Link, retries: Size = 0 }
   claim every method except [ask] { uses_new_references(old @saved.book, @saved.book) }
+  claim every pub method {
+    before Link.ask(_, request) { is_saved_first(request) and is_new(request, old @saved.book) }
+  }
 
 pub table Obstacle | message: LogLine {
   no_open_sale     | "no sale is open"
@@ -61,7 +66,6 @@ pub fn Till.begin_sale(edit self, total: Amount) {
 
 // Asks a card for an amount, or for all that's due.
 pub fn Till.take_card(edit self, card: Card, share: Amount?) {
-  claim before Link.ask(_, request) { is_saved_first(request) }
   claim if succeeds { has_settled(@saved.book, @saved.book.sales.size - 1) }
 
   at = @open_sale()
@@ -92,8 +96,14 @@ pub fn Till.abandon_sale(edit self) {
 
 // Returns whether the processor agrees on every payment. The day closes either way.
 pub fn Till.close_day(edit self) -> Bool {
+  claim if succeeds { @saved.book.day == old @saved.book.day + 1 }
+  claim if succeeds {
+    last closing.report(_, ours, theirs) returned _ and result == (ours == theirs)
+  }
+
   for at in 0..@saved.book.sales.size {
     invariant uses_new_references(old @saved.book, @saved.book)
+    invariant @saved.book.day == old @saved.book.day
 
     @settle(at)
   }
