@@ -147,6 +147,13 @@ pub fn Book.apply(edit self, event: Event) {
   }
 }
 
+// Lets a claim say what `apply` does. Returns none if the event is refused.
+pub fn Book.after(self, event: Event) -> Book? {
+  var book = self
+  book.apply(event) catch _ { return none }
+  book
+}
+
 pub fn Book.open_sale(self) -> Size? {
   if @sales.last()?.stage == :open { @sales.size - 1 } else { none }
 }

@@ -1,5 +1,6 @@
 // The command line, and then the rules on what the whole program may send, save and print.
 import cli
+import exec
 import io
 import ./book { Stage }
 import ./cashier
@@ -85,3 +86,12 @@ claim before SavedBook.record(saved, event) {
 claim before SavedBook.record(saved, event) {
   if event is :closed { rules.has_reported(saved.book) }
 }
+
+// Nothing else writes the till's journal.
+claim never uses files except [
+  files.read,
+  exec.start,
+  SavedBook.open,
+  SavedBook.record,
+  processor.serve,
+]

@@ -70,16 +70,7 @@ pub fn Till.take_card(edit self, card: Card, share: Amount?) {
 
   at = @open_sale()
   amount: Amount = share else @saved.book.sales[at].due
-  part = @saved.book.sales[at].parts.size
-  reference = @saved.book.reference(at, part)
-
-  @saved.record(:stepped(at, :requested(card, amount)))
-  match @ask(:authorize(reference, card, amount)) {
-    :approved => @note(reference, :approved(part), "approved")
-    :declined => @note(reference, :declined(part), "declined")
-    else => @note(reference, :unanswered(part), "no answer")
-  }
-
+  @request_approval(at, card, amount)
   @settle(at)
   prove at == @saved.book.sales.size - 1
   if @saved.book.open_sale() == at { @show_sale(at, "{@saved.book.sales[at].due} due") }
@@ -175,6 +166,25 @@ pub fn Till.shut_down(edit self) -> Bool {
 }
 
 fn Till.open_sale(self) -> Size { @saved.book.open_sale() else fail Obstacle.no_open_sale }
+
+fn Till.request_approval(edit self, at: Size, card: Card, amount: Amount) {
+  claim @saved.book.matches_except(old @saved.book, at)
+
+  // The request isn't left waiting: it's answered, or else it's to be reversed.
+  claim if succeeds {
+    @saved.book.sales[at].parts.last()?.stage is some(:approved | :declined | :reversing)
+  }
+
+  part = @saved.book.sales[at].parts.size
+  reference = @saved.book.reference(at, part)
+
+  @saved.record(:stepped(at, :requested(card, amount)))
+  match @ask(:authorize(reference, card, amount)) {
+    :approved => @note(reference, :approved(part), "approved")
+    :declined => @note(reference, :declined(part), "declined")
+    else => @note(reference, :unanswered(part), "no answer")
+  }
+}
 
 fn Till.cancel(edit self, at: Size) {
   proved require at < @saved.book.sales.size and @saved.book.sales[at].due > 0
