@@ -3,7 +3,7 @@ import io
 import tasks
 import ./link { Link }
 import ./money { Amount }
-import ./rules { is_new, is_saved_first, uses_new_references }
+import ./rules { has_lost_no_save, is_new, is_saved_first, uses_new_references }
 import ./sale { Card, Refusal }
 import ./book { Unfinished }
 import ./till { Obstacle, Till }
@@ -34,9 +34,10 @@ fn parse_card(word: Str) -> Card { Card.of(word) else fail Typo.card }
 
 // Returns any complaint for the cashier. A failure has to stop the till.
 fn obey(edit till: Till, line: Str) -> LogLine? {
+  claim if succeeds { has_lost_no_save() }
   claim uses_new_references(old till.saved.book, till.saved.book)
   claim before Link.ask(_, request) {
-    is_saved_first(request) and is_new(request, old till.saved.book)
+    has_lost_no_save() and is_saved_first(request) and is_new(request, old till.saved.book)
   }
 
   if line.is_blank() { return none }
@@ -65,7 +66,7 @@ pub fn serve(edit till: Till) -> Bool {
   var input = io.stdin(), line_number = 0, has_complained = false
   var retry_at = Clock.monotonic() + retry_interval
   loop {
-    invariant uses_new_references(old till.saved.book, till.saved.book)
+    invariant uses_new_references(old till.saved.book, till.saved.book) and has_lost_no_save()
 
     time_left = retry_at - Clock.monotonic()
     if time_left <= 0s {

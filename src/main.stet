@@ -95,3 +95,9 @@ claim never uses files except [
   SavedBook.record,
   processor.serve,
 ]
+
+// A failed save leaves the book ahead of the journal, so nothing is saved, sent or printed after
+// it.
+claim before SavedBook.record { rules.has_lost_no_save() }
+claim before Link.ask { rules.has_lost_no_save() }
+claim before io.write_stdout { rules.has_lost_no_save() }

@@ -1,5 +1,6 @@
 // The questions that claims ask about what the till has saved, sent and printed so far.
 import io
+import server/wal
 import ./book { Book }
 import ./closing
 import ./link { Link }
@@ -104,3 +105,5 @@ pub spec fn has_reported(book: Book) -> Bool {
     and request == :statement(book.day)
     and identical(heard, theirs)
 }
+
+pub spec fn has_lost_no_save() -> Bool { wal.BlockingLog.append never failed }

@@ -1,4 +1,5 @@
 // Carries out sales. Each stage is saved before anything is sent or printed because of it.
+import error
 import io
 import ./closing
 import ./link { Link }
@@ -6,15 +7,19 @@ import ./money { Amount }
 import ./protocol { Answer, Reference, Request }
 import ./receipt
 import ./rules {
-  has_settled, is_new, is_receipt_for, is_saved_first, uses_new_references, was_sent,
+  has_lost_no_save, has_settled, is_new, is_receipt_for, is_saved_first, uses_new_references,
+  was_sent,
 }
 import ./sale { Advice, Card, Sale, SaleStage, Step }
 import ./saved_book { SavedBook }
 
 pub type Till { pub readonly saved: SavedBook, link: Link, retries: Size = 0 }
   claim every method except [ask] { uses_new_references(old @saved.book, @saved.book) }
-  claim every pub method {
-    before Link.ask(_, request) { is_saved_first(request) and is_new(request, old @saved.book) }
+  claim every method except [ask] { has_lost_no_save() or fails error.Error }
+  claim every method except [ask] {
+    before Link.ask(_, request) {
+      has_lost_no_save() and is_saved_first(request) and is_new(request, old @saved.book)
+    }
   }
 
 pub table Obstacle | message: LogLine {
@@ -48,7 +53,7 @@ pub fn Till.recover(edit self) {
     }
 
     invariant every done in 0..at { has_settled(@saved.book, done) }
-    invariant uses_new_references(old @saved.book, @saved.book)
+    invariant uses_new_references(old @saved.book, @saved.book) and has_lost_no_save()
 
     recovery = @saved.book.sales[at].recovery() else continue
     @show_sale(at, "left unfinished, decided to {recovery.name}")
@@ -93,7 +98,7 @@ pub fn Till.close_day(edit self) -> Bool {
   }
 
   for at in 0..@saved.book.sales.size {
-    invariant uses_new_references(old @saved.book, @saved.book)
+    invariant uses_new_references(old @saved.book, @saved.book) and has_lost_no_save()
     invariant @saved.book.day == old @saved.book.day
 
     @settle(at)
@@ -138,7 +143,7 @@ pub fn Till.retry(edit self) {
       @saved.book.owes(reference, advice)
     }
 
-    invariant uses_new_references(old @saved.book, @saved.book)
+    invariant uses_new_references(old @saved.book, @saved.book) and has_lost_no_save()
 
     (reference, advice) = owed[(@retries + turn) % owed.size]
     if not @advise(reference, advice) { break }
@@ -227,7 +232,7 @@ fn Till.settle(edit self, at: Size) {
       }
     }
 
-    invariant uses_new_references(old @saved.book, @saved.book)
+    invariant uses_new_references(old @saved.book, @saved.book) and has_lost_no_save()
 
     if not @advise(reference, advice) {
       @show_part(reference, "in doubt, will {advice.name} it again")
