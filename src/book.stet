@@ -96,8 +96,15 @@ pub fn Book.apply(edit self, event: Event) {
     @sales[at].parts == (old @sales)[at].parts + [Part { card, amount, stage: :requested }]
   }
 
-  // A step changes only its own sale.
+  // A sale only changes by its own steps, so the claims on Sale.apply hold of the whole day.
   claim if event is :stepped(at, _) { @matches_except(old self, at) }
+  claim if succeeds {
+    match event {
+      :began(total) => @day == old @day and @sales == old @sales + [Sale(total)]
+      :stepped(at, step) => (old @sales)[at].after(step) == @sales[at]
+      :closed => @day == old @day + 1 and @sales.is_empty()
+    }
+  }
 
   // A reference that has been given out is never free again.
   claim @latest_rank() >= (old self).latest_rank()

@@ -62,6 +62,10 @@ fn obey(edit till: Till, line: Str) -> LogLine? {
 
 // Runs until the input ends. Returns false if anything needs the cashier's attention.
 pub fn serve(edit till: Till) -> Bool {
+  // What the last run left is dealt with first, and no bill is left open at the end.
+  claim before obey { Till.recover returned _ }
+  claim if succeeds { Till.recover returned _ and Till.shut_down returned _ }
+
   till.recover()
   var input = io.stdin(), line_number = 0, has_complained = false
   var retry_at = Clock.monotonic() + retry_interval

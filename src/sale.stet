@@ -176,6 +176,13 @@ pub fn Sale.apply(edit self, step: Step) {
   }
 }
 
+// Lets a claim say what `apply` does. Returns none if the step is refused.
+pub fn Sale.after(self, step: Step) -> Sale? {
+  var sale = self
+  sale.apply(step) catch _ { return none }
+  sale
+}
+
 fn Part.abandoned(self) -> Part {
   Part { ..self, stage: if @stage is :requested | :approved { :reversing } else { @stage } }
 }
