@@ -1,14 +1,37 @@
 // These tests run the real main on a simulated machine.
+import bytes
 import io
 import json
 import server/scenarios {
   CommandResult, check_concurrent, main_host, read_file, run_command, start_command, wait,
 }
+import server/wal
 import ./money { Money }
 import ./protocol { Answer, Call, Reference, Reply, Request }
 
 fn with_machine(scene: fn()) {
-  scenarios.run(main, autostart: false, other_programs: _ => main(), scene)
+  scenarios.run(
+    main,
+    autostart: false,
+    other_programs: name => if name == "wiretap" { wiretap() } else { main() },
+    scene,
+  )
+}
+
+// Prints each request for approval in the processor's journal, as the till's journal would show it.
+fn wiretap() -> u8 {
+  wal.read("shop", "processor", record => {
+    request = bytes.try_decode<Request>(record) else return false
+    if request is :authorize(reference, card, amount) {
+      Console.print("requested  {reference} {card} {amount}")
+    }
+
+    true
+  }) catch _ {
+    return 1
+  }
+
+  0
 }
 
 // Creates both journals first, to keep the notices about that out of what the scene sees.
@@ -437,7 +460,20 @@ fn audit(take printed: Text, sale_count: Size, total: Money) -> List<Size> {
   }
 
   expect run_till("close").exit_code == 0
+  audit_requests()
   sold
+}
+
+// The processor has heard no request twice, and none that the till has forgotten.
+fn audit_requests() {
+  heard = main_host().run_command("", program: "wiretap")
+  saved = run_command("journal shop").stdout
+  expect heard.exit_code == 0
+  expect heard.stdout.count("\n") >= saved.count("\napproved") + saved.count("\ndeclined")
+  for line in heard.stdout.lines() {
+    expect saved.lines().has(line)
+    expect heard.stdout.count(" {line.words().list()[1]} ") == 1
+  }
 }
 
 fn survives_faults(commands: Str) {
@@ -454,6 +490,14 @@ test "whatever fails, a split bill is charged in full with a receipt, or not at 
 
 test "whatever fails, an abandoned bill isn't charged" with scenarios {
   survives_faults("sale 5; card ann 2; card bob 2; abandon")
+}
+
+test "whatever fails, the next run's sale gets a reference of its own" with scenarios {
+  with_shop(() => {
+    first = simulate(() => run_till("sale 5; card declined"))
+    second = run_till("sale 5; card ann")
+    expect audit(first.stdout + second.stdout, 2, 5).size == 1
+  })
 }
 
 test "whatever fails during a recovery, its decision stands" with scenarios {
