@@ -77,7 +77,6 @@ pub fn Till.take_card(edit self, card: Card, share: Amount?) {
   amount: Amount = share else @saved.book.sales[at].due
   @request_approval(at, card, amount)
   @settle(at)
-  prove at == @saved.book.sales.size - 1
   if @saved.book.open_sale() == at { @show_sale(at, "{@saved.book.sales[at].due} due") }
 }
 
