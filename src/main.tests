@@ -403,6 +403,24 @@ test "the day can't close with a sale open or in doubt" with scenarios {
   })
 }
 
+test "a close sends every advice that's owed, even if none is answered" with scenarios {
+  with_processor(
+    _ => "",
+    () => {
+      result = run_till(
+        "sale 5; card ann; card bob; abandon; sale 7; card cat; abandon; close",
+        "--timeout 10ms",
+      )
+      expect result.stderr.contains("line 8: sale 1-1 is still in doubt")
+      expect requests_heard().last_items(3) == [
+        :advise(first_payment, :reverse),
+        :advise(Reference { ..first_payment, part: 1 }, :reverse),
+        :advise(Reference { ..first_payment, sale: 1 }, :reverse),
+      ]
+    },
+  )
+}
+
 test "the journal shows each stage, even while the till is running" with scenarios {
   with_shop(() => {
     process = start_command("run shop")

@@ -58,6 +58,14 @@ test "a restart after any event rebuilds the same book, without the events that 
   expect stages.size == Stage.all.size
 }
 
+test "a record that spans several blocks of the disk is read back too" {
+  var saved = SavedBook.open("shop", none)
+  saved.record(:began(5))
+  saved.record(:stepped(0, :requested("a".repeat(10_000), 5)))
+  book = copy saved.book
+  expect restarted(saved).book == book
+}
+
 test "a record that makes no sense stops a start, and isn't skipped" {
   nonsense = each(copy "nonsense".bytes, bytes.encode(Event.stepped(0, :printed)))
   var saved = SavedBook.open("shop", none)
