@@ -8,17 +8,21 @@
 
 ## What must always hold
 1. The processor never hears of a payment that the till could forget: a request is on disk before
-   it's sent.
+   it's sent, and it's never sent twice.
 2. A card that got no answer isn't charged: its request is reversed until that's acknowledged.
 3. Nobody pays toward an abandoned bill: every part that may have been approved is reversed.
 4. A paid bill is charged exactly its total, and none of that is ever reversed.
 5. Every paid bill gets a receipt, no other bill does, and any second receipt is marked as a copy.
 6. The day doesn't close while a sale is in doubt.
 7. Closing the day lists every payment on which the till and the processor disagree, and no other.
+8. The journal only says that a payment was approved, declined, confirmed or reversed if the
+   processor said that about that very payment.
+9. A restart begins with exactly the book that the last run had saved.
 
 ## Other rules
 - One bill is open at a time, and it's abandoned if the input ends.
 - A card that's declined or unanswered leaves the bill open for another. A late approval is ignored.
+- A reply that's garbled or of the wrong kind counts as no answer.
 - A sale is final once its last approval is saved. It gets its receipt even if the confirmation goes
   unacknowledged, and there are no refunds.
 - Unacknowledged reversals and confirmations are all sent again at each start and each close. In

@@ -69,17 +69,53 @@ The stand-in approves every card but these:
 | `stubborn` | As for `silent`, and the first three reversals are ignored |
 
 ## What's proved
-- A request for approval is only sent after the journal has accepted it.
+The rules on the whole program are at the end of src/main.stet. `stet prove --list-claims` has all.
+
+**Requests and answers**
+- A request for approval is only sent after the journal has accepted it, with the same day, sale,
+  part, card and amount. It's sent once at most, and never by a later run.
+- A payment is only saved as approved, declined, confirmed or reversed when the processor's latest
+  answer says that about that very payment. Only a reply with a call's own number answers it.
+- After a save fails, nothing more is saved or sent, and no receipt or report is printed.
+
+**Bills and reversals**
 - A bill counts as paid just when its approved cards add up to exactly its total. A confirmation is
-  only owed for a paid bill, and a reversal is never owed for a card that counts toward one.
+  only sent for a card that pays such a bill, and a reversal is never sent for one.
 - Giving up on a request marks it for reversal, and abandoning a bill marks every part that may have
-  been approved. Each stays among the sale's messages to send until its acknowledgment is recorded.
-- A restart decides to cancel an unfinished sale just when it isn't fully paid.
-- The day can't close while a sale is open, in doubt or owed a receipt.
-- The differences found between two statements are exactly the payments on which they disagree.
+  been approved. Only its own acknowledgment ends a reversal.
+- After a card or an `abandon`, each confirmation and reversal that the bill owes has been sent. Each
+  round of retries sends at least the one whose turn it is.
 
-That a confirmation or a reversal is owed is also checked each time one is sent.
+**Restarts**
+- The book in memory is just what a replay of the journal's events gives. A record that makes no
+  sense stops the start.
+- A restart decides as the first row of the table above that fits. Once it has carried that out, every
+  paid bill has its receipt, every other is canceled, and all that's still owed has been sent.
 
-The rest is only tested: carrying out those decisions, repeating messages, receipts, building the
-two statements and their totals, reading the journal back, and the stand-in. The tests compare
-receipts with charges under simulated kills, power cuts and disk faults, and under real kills.
+**Receipts**
+- Only a paid bill gets a receipt, which has its own number, the cards that paid it and its total.
+  It only counts as printed once all of it has been written.
+- A receipt is marked COPY just when its printing had begun before, so no bill gets two unmarked.
+
+**Closing**
+- The day can't close while a sale is open, in doubt or owed a receipt, nor until the report on that
+  day's book and the processor's statement of that day has been written.
+- The till's statement is exactly its confirmed payments, and adds up to its paid bills. Each side's
+  printed total and count are those of the money that its statement has as taken.
+- The report has one line for each payment on which the statements disagree, and for no other.
+
+## Where the proofs stop
+These are only tested:
+- **The disk.** The proofs are about one run. What they say across runs relies on the journal handing
+  back each record that it accepted, in order, and on one till using a folder at a time. Damage to
+  the very last record can look like a torn write, and that record is then dropped.
+- **Progress.** "After" and "once" above mean that the step ended without a failure or a panic. That
+  a valid line is accepted, and that a round of retries comes every 5 seconds, is tested. The proofs
+  also assume that replaying an event doesn't panic.
+- **The other end.** The pipes, the splitting of replies into lines, and the stand-in.
+- **The cashier's side.** Acting on the card and amount that were typed, the progress lines, the
+  padding of a receipt, the wording of a difference's line, `journal` and the exit codes.
+
+The tests compare receipts with charges, and the requests that the processor heard with those that
+the till saved, under simulated kills, power cuts and disk faults. They also try a processor whose
+replies are wrong, misnumbered or garbled. The scripts use real kills, locks and a damaged journal.

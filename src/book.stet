@@ -67,6 +67,7 @@ pub spec fn Book.latest_rank(self) -> Int {
   rank_of(@day, @sales.size, @sales.last()?.parts.size else 0)
 }
 
+// Whether the two books differ in one sale at most.
 pub spec fn Book.matches_except(self, was: Book, changed: Size) -> Bool {
   @day == was.day
     and @sales.size == was.sales.size

@@ -87,7 +87,7 @@ claim before SavedBook.record(saved, event) {
   if event is :closed { rules.has_reported(saved.book) }
 }
 
-// Nothing else writes the till's journal.
+// The till only writes its journal through SavedBook. The stand-in keeps a journal of its own.
 claim never uses files except [
   files.read,
   exec.start,
@@ -96,8 +96,7 @@ claim never uses files except [
   processor.serve,
 ]
 
-// A failed save leaves the book ahead of the journal, so nothing is saved, sent or printed after
-// it.
+// After a failed save the book is ahead of the journal, so nothing more is saved, sent or printed.
 claim before SavedBook.record { rules.has_lost_no_save() }
 claim before Link.ask { rules.has_lost_no_save() }
 claim before io.write_stdout { rules.has_lost_no_save() }

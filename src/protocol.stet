@@ -10,6 +10,8 @@ pub data Reference { day: Size, sale: Size, part: Size }
 
 // Puts references in the order in which the till gives them out.
 pub spec fn Reference.rank(self) -> Int { rank_of(@day, @sale + 1, @part + 1) }
+
+// Orders by day, then sale, then part, since a position fits in 64 bits.
 pub spec fn rank_of(day: Int, sale: Int, part: Int) -> Int { (day << 128) + (sale << 64) + part }
 
 pub Reference is Shown {

@@ -9,6 +9,7 @@ import ./receipt
 import ./sale { Advice, Part, Step }
 import ./saved_book { SavedBook }
 
+// Whether any payment that this asks for has just been saved, under the same reference.
 pub spec fn is_saved_first(request: Request) -> Bool {
   if request is :authorize(reference, card, amount) {
     last SavedBook.record(saved, event) returned _

@@ -14,6 +14,7 @@ import ./sale { Advice, Card, Sale, SaleStage, Step }
 import ./saved_book { SavedBook }
 
 pub type Till { pub readonly saved: SavedBook, link: Link, retries: Size = 0 }
+  // These carry the rules in main.stet through each method, and through the loops that call it.
   claim every method except [ask] { uses_new_references(old @saved.book, @saved.book) }
   claim every method except [ask] { has_lost_no_save() or fails error.Error }
   claim every method except [ask] {
