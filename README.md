@@ -89,8 +89,9 @@ The rules on the whole program are at the end of src/main.stet. `stet prove --li
 **Restarts**
 - The book in memory is just what a replay of the journal's events gives. A record that makes no
   sense stops the start.
-- A restart decides as the first row of the table above that fits. Once it has carried that out, every
-  paid bill has its receipt, every other is canceled, and all that's still owed has been sent.
+- A restart decides about each unfinished sale by the first row of its table above that fits. Once
+  it has carried that out, every paid bill has its receipt, every other is canceled, and all that's
+  still owed has been sent.
 
 **Receipts**
 - Only a paid bill gets a receipt, which has its own number, the cards that paid it and its total.
