@@ -26,3 +26,17 @@ test "a stubborn card's hold outlasts three reversals" {
   expect accounts.handle(:advise(first, :reverse)) == :at_once(:acknowledged)
   expect accounts.payments[first].standing == :released
 }
+
+// Every start replays these, while the till's first card waits. If each statement went through the
+// earlier days too, this would run out of time.
+test "a long history of closed days is quick to replay" {
+  var accounts = Accounts()
+  for day in 1..=300_000 {
+    reference = Reference { ..first, day }
+    _ = accounts.handle(:authorize(reference, "ann", 5))
+    _ = accounts.handle(:advise(reference, :confirm))
+    expect accounts.handle(:statement(day)) is :at_once(:statement(statement))
+      and statement.size == 1
+      and statement[reference] == :taken(5)
+  }
+}
