@@ -1,4 +1,5 @@
 // The stand-in processor's accounts. A few card names make it misbehave, as README.md lists.
+import cost
 import ./money { Amount }
 import ./protocol { Answer, Reference, Request, Statement }
 import ./sale { Advice, Card }
@@ -18,8 +19,16 @@ pub type Response = at_once(Answer) | late(Answer) | silence
 
 pub fn Accounts.new() -> Accounts { Accounts { payments: Map(), used: Set() } }
 
+spec fn Accounts.payment_count(self, day: Size) -> Int {
+  @payments.keys().count(reference => reference.day == day)
+}
+
 // The accounts depend only on the requests so far, so replaying those rebuilds them.
 pub fn Accounts.handle(edit self, request: Request) -> Response {
+  // Other days add nothing to a request's work, so a replay takes time in step with the journal.
+  spec listed = if request is :statement(day) { old @payment_count(day) } else { 0 }
+  claim cost.steps() <= 100 * (listed + 1)
+
   match request {
     :authorize(reference, card, amount) => @authorize(reference, card, amount)
     :advise(reference, advice) => @take_advice(reference, advice)
