@@ -10,18 +10,22 @@ type Standing = held | taken | released
 
 data Payment { amount: Amount, standing: Standing, reversals_to_ignore: Size = 0 }
 
-pub type Accounts {
-  payments: Map<Reference, Payment>,
-  used: Set<Reference>,  // Every reference that has been heard of, even just in a reversal.
+// Each day is kept apart, so that a request's work doesn't grow with the days before it.
+pub type Accounts { days: Map<Size, Day> }
+  claim every number, day in @days {
+    every reference, _ in day.payments { reference.day == number }
+  }
+
+type Day {
+  payments: Map<Reference, Payment> = Map(),
+  used: Set<Reference> = Set(),  // Every reference that has been heard of, even just in a reversal.
 }
 
 pub type Response = at_once(Answer) | late(Answer) | silence
 
-pub fn Accounts.new() -> Accounts { Accounts { payments: Map(), used: Set() } }
+pub fn Accounts.new() -> Accounts { Accounts { days: Map() } }
 
-spec fn Accounts.payment_count(self, day: Size) -> Int {
-  @payments.keys().count(reference => reference.day == day)
-}
+spec fn Accounts.payment_count(self, day: Size) -> Int { @days.get(day)?.payments.size else 0 }
 
 // The accounts depend only on the requests so far, so replaying those rebuilds them.
 pub fn Accounts.handle(edit self, request: Request) -> Response {
@@ -29,17 +33,24 @@ pub fn Accounts.handle(edit self, request: Request) -> Response {
   spec listed = if request is :statement(day) { old @payment_count(day) } else { 0 }
   claim cost.steps() <= 100 * (listed + 1)
 
+  edit day = @days.get_or_insert(day_of(request), Day {})
   match request {
-    :authorize(reference, card, amount) => @authorize(reference, card, amount)
-    :advise(reference, advice) => @take_advice(reference, advice)
-    :statement(day) => :at_once(:statement(@statement(day)))
+    :authorize(reference, card, amount) => day.authorize(reference, card, amount)
+    :advise(reference, advice) => day.take_advice(reference, advice)
+    :statement(_) => :at_once(:statement(day.statement()))
   }
 }
 
-fn Accounts.statement(self, day: Size) -> Statement {
+fn day_of(request: Request) -> Size {
+  match request {
+    :authorize(reference, _, _) | :advise(reference, _) => reference.day
+    :statement(day) => day
+  }
+}
+
+fn Day.statement(self) -> Statement {
   var statement: Statement = Map()
   for reference, payment in @payments {
-    if reference.day != day { continue }
     match payment.standing {
       :held => statement[reference] = :held(payment.amount)
       :taken => statement[reference] = :taken(payment.amount)
@@ -50,7 +61,7 @@ fn Accounts.statement(self, day: Size) -> Statement {
   statement
 }
 
-fn Accounts.authorize(edit self, reference: Reference, card: Card, amount: Amount) -> Response {
+fn Day.authorize(edit self, reference: Reference, card: Card, amount: Amount) -> Response {
   if card == "lost" { return :silence }
 
   // If a reversal has overtaken its request, nobody would ever release this hold.
@@ -68,7 +79,7 @@ fn Accounts.authorize(edit self, reference: Reference, card: Card, amount: Amoun
 }
 
 // An advice is acknowledged even if it's a repeat, or there's nothing to act on.
-fn Accounts.take_advice(edit self, reference: Reference, advice: Advice) -> Response {
+fn Day.take_advice(edit self, reference: Reference, advice: Advice) -> Response {
   @used.add(reference)
   edit payment = @payments.get(reference) else return :at_once(:acknowledged)
   match advice {

@@ -4,10 +4,11 @@ test "a hold is taken or released, and repeating the advice changes nothing" {
   advice = each(Advice.all)
   var accounts = Accounts()
   expect accounts.handle(:authorize(first, "ann", 5)) == :at_once(:approved)
-  expect accounts.payments[first].standing == :held
+  expect accounts.days[1].payments[first].standing == :held
   for _ in 0..2 {
     expect accounts.handle(:advise(first, advice)) == :at_once(:acknowledged)
-    expect accounts.payments[first].standing == if advice is :confirm { :taken } else { :released }
+    expect accounts.days[1].payments[first].standing
+      == if advice is :confirm { :taken } else { :released }
   }
 }
 
@@ -15,16 +16,16 @@ test "a request that arrives after its reversal is declined" {
   var accounts = Accounts()
   expect accounts.handle(:advise(first, :reverse)) == :at_once(:acknowledged)
   expect accounts.handle(:authorize(first, "ann", 5)) == :at_once(:declined)
-  expect accounts.payments.is_empty()
+  expect accounts.days[1].payments.is_empty()
 }
 
 test "a stubborn card's hold outlasts three reversals" {
   var accounts = Accounts()
   expect accounts.handle(:authorize(first, "stubborn", 5)) == :silence
   for _ in 0..3 { expect accounts.handle(:advise(first, :reverse)) == :silence }
-  expect accounts.payments[first].standing == :held
+  expect accounts.days[1].payments[first].standing == :held
   expect accounts.handle(:advise(first, :reverse)) == :at_once(:acknowledged)
-  expect accounts.payments[first].standing == :released
+  expect accounts.days[1].payments[first].standing == :released
 }
 
 // Every start replays these, while the till's first card waits. If each statement went through the
