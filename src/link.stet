@@ -12,6 +12,8 @@ import ./protocol { Answer, Call, Reply, Request }
 type Pipes { child: exec.Child, input: net.ConnId, output: net.ConnId, lines: streams.LineReader }
 
 fn Pipes.start(folder: Path) -> Pipes {
+  claim exec.start called and succeeds == (exec.start returned :started(_))
+
   options = exec.Start {
     input: :pipe,
     output: :pipe,
@@ -39,6 +41,7 @@ spec fn has_heard(reply: Reply) -> Bool {
 fn Pipes.exchange(edit self, call: Call, timeout: Duration) -> Answer? {
   // The call is written once, as it was given.
   claim net.Conn.add.calls.size <= 1
+  claim net.Conn.add called
   claim before net.Conn.add(_, line) {
     line.strip_suffix("\n") is some(text) and json.spells(text, call)
   }
@@ -70,6 +73,9 @@ pub fn Link.new(folder: Path, timeout: Duration) -> Link { Link { folder, timeou
 pub fn Link.ask(edit self, request: Request) -> Answer? {
   claim never uses network.io except [Pipes.exchange]
   claim Pipes.exchange.calls.size <= 1
+
+  // Nothing keeps it from being written, except that the processor can't be started.
+  claim Pipes.exchange called or Pipes.start failed _
 
   // Each call has a new trace number, so only the reply to this request can answer it.
   claim @last_trace == old @last_trace + 1
