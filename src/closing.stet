@@ -103,6 +103,8 @@ pub fn report(day: Size, ours: Statement, theirs: Statement) -> Text {
 }
 
 fn difference_line(reference: Reference, ours: Statement, theirs: Statement) -> Text {
+  claim result.starts_with("  {reference}: ") and result.ends_with("\n")
+
   (till, processor) = (describe(ours.get(reference)), describe(theirs.get(reference)))
   "  {reference}: till {till}, processor {processor}\n"
 }
