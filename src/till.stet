@@ -74,6 +74,13 @@ pub fn Till.begin_sale(edit self, total: Amount) {
 pub fn Till.take_card(edit self, card: Card, share: Amount?) {
   claim if succeeds { has_settled(@saved.book, @saved.book.sales.size - 1) }
 
+  // No other card is asked, and no other amount.
+  claim before Link.ask(_, request) {
+    if request is :authorize(_, asked, sum) {
+      asked == card and sum == (share else (old @saved.book).sales.last()?.due)
+    }
+  }
+
   at = @open_sale()
   amount: Amount = share else @saved.book.sales[at].due
   @request_approval(at, card, amount)
@@ -210,6 +217,7 @@ fn Till.cancel(edit self, at: Size) {
 // comes out even if the processor is silent, since a sale is final once its last approval is saved.
 fn Till.settle(edit self, at: Size) {
   claim @saved.book.matches_except(old @saved.book, at)
+  claim before Link.ask(_, request) { request is :advise(_, _) }
   claim if succeeds { has_settled(@saved.book, at) }
   claim if succeeds {
     was = (old @saved.book).sales[at].stage
