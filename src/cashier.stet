@@ -66,6 +66,9 @@ pub fn serve(edit till: Till) -> Bool {
   claim before obey { Till.recover returned _ }
   claim if succeeds { Till.recover returned _ and Till.shut_down returned _ }
 
+  // A run never ends well with a sale in doubt.
+  claim if succeeds and result { till.saved.book.sales.all(sale => sale.recovery() is none) }
+
   till.recover()
   var input = io.stdin(), line_number = 0, has_complained = false
   var retry_at = Clock.monotonic() + retry_interval

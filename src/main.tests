@@ -347,6 +347,14 @@ test "a reversal is repeated at each start until it's acknowledged" with scenari
   })
 }
 
+test "a later sale that goes well doesn't hide one that's in doubt" with scenarios {
+  with_shop(() => {
+    result = run_till("sale 5; card stubborn; abandon; sale 7; card ann", "--timeout 1s")
+    expect result.exit_code == 1
+    expect result.stdout.ends_with("sale 1-1: in doubt until the next start\n")
+  })
+}
+
 test "each day closes with its own totals" with scenarios {
   with_shop(() => {
     _ = run_till("sale 5; card ann 2; card bob; sale 9; card ann 1; abandon; sale 0.5; card cat")

@@ -169,6 +169,10 @@ pub fn Till.shut_down(edit self) -> Bool {
     }
   }
 
+  claim if succeeds {
+    result == @saved.book.sales.all(sale => sale.recovery() is none)
+  }
+
   if @saved.book.open_sale() is some(at) { @cancel(at) }
   for at, sale in @saved.book.sales {
     if sale.is_in_doubt() { @show_sale(at, "in doubt until the next start") }
