@@ -3,7 +3,8 @@ import bytes
 import io
 import json
 import server/scenarios {
-  CommandResult, check_concurrent, main_host, read_file, run_command, start_command, wait,
+  CommandResult, check_concurrent, main_host, read_file, read_file_bytes, run_command,
+  start_command, wait, write_file,
 }
 import server/wal
 import ./money { Money }
@@ -292,6 +293,26 @@ test "a till that can't print stops" with scenarios {
     expect process.wait_for_exit(1m) == 3
     expect run_till("").stdout
       == "sale 1-1: left unfinished, decided to cancel\nsale 1-1: canceled\n"
+  })
+}
+
+// Cuts short the mark with which the journal follows a sync, so a restart has to sync it again.
+fn tear_journal_end() {
+  journal = read_file_bytes("shop/till.0") else panic("there's no journal")
+  end = journal.find_last_where(byte => byte != 0) else panic("the journal is blank")
+  write_file("shop/till.0", journal[..end])
+}
+
+test "a restart decides nothing until the disk has room to make the journal safe" with scenarios {
+  with_shop(() => {
+    expect run_till("sale 5; card ann", "--cut-before confirmed").exit_code == 137
+    tear_journal_end()
+    main_host().edit_disk(disk => disk.free_bytes = 0)
+    full = run_till("")
+    expect full.exit_code == 3 and full.stdout == "" and full.stderr.contains("no room")
+
+    main_host().edit_disk(disk => disk.free_bytes = 1_000_000)
+    expect audit("", 1, 5) == [0]
   })
 }
 
