@@ -29,7 +29,7 @@ spec fn replayed(events: [Event]) -> Book? {
 
 // To act out a power cut, `cut_before` ends the program as it's about to save that stage.
 pub fn SavedBook.open(folder: Path, cut_before: Stage?) -> SavedBook {
-  // No record is skipped.
+  // Each record that reaches `replay` is in the book. That all of them reach it is only tested.
   claim if succeeds {
     replay never returned none and result.events.size == replay.calls.size
   }

@@ -61,7 +61,7 @@ test "a restart after any event rebuilds the same book, without the events that 
 test "a record that spans several blocks of the disk is read back too" {
   var saved = SavedBook.open("shop", none)
   saved.record(:began(5))
-  saved.record(:stepped(0, :requested("a".repeat(10_000), 5)))
+  saved.record(:stepped(0, :requested("a".repeat(each(10_000, 2_000_000)), 5)))
   book = copy saved.book
   expect restarted(saved).book == book
 }
