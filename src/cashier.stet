@@ -52,7 +52,7 @@ fn obey(edit till: Till, line: Str) -> LogLine? {
     return match e {
       Typo(typo) => typo.message
       Obstacle(obstacle) => obstacle.message
-      Refusal(_) | Unfinished(_) => "{e}"
+      Refusal(:more_than_due(_)) | Unfinished(_) => "{e}"
       else => fail e
     }
   }
