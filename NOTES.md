@@ -5,6 +5,17 @@
   and the till has no way to mend one, so the day closes.
 - Should a restart let the cashier finish a bill that was partly paid? The customers may have left,
   so it's canceled, and each card that may have been charged is reversed.
+- Should a close reverse a hold that the till has no record of, and stay open until that's
+  acknowledged? That happens if the journal loses its end after a sync, by damage or an old backup.
+  SPEC.md only says to list differences, so it's listed, the day closes and the money stays held.
+- Should a refused `sale` stop the cards after it? After `sale 50`, `card declined` and `sale 5`,
+  which is refused, `card bob` pays the open bill of 50.00. A cashier sees that, but a script doesn't.
+- Should a last line with no newline be refused? It's obeyed, so if the writer of `card ann 10` dies
+  after the name, that card pays all that's due.
+- Should the till replace a processor that hangs? It only replaces one that quits, garbles a reply
+  or lets its pipe fill, so until then, or a restart, no card is approved and the day can't close.
+- May closed days be trimmed from the journals? All are kept, and the stand-in replays its own while
+  the first call waits. That takes about 0.15 s of the timeout for each year of 1,000 sales a day.
 
 ## What must always hold
 1. The processor never hears of a payment that the till could forget: a request is on disk before
@@ -35,5 +46,6 @@
   dashes, so that a real card number is refused.
 - One till runs in a folder at a time. It stops at once if it can't save or print, and a signal such
   as Ctrl-C counts as a power cut.
-- A torn last record of a journal is dropped, and earlier damage stops the till from starting.
-  Journals are never trimmed.
+- A torn last record of a journal is dropped, and earlier damage stops the till from starting. A
+  journal that has lost its end is taken as it is, and a missing one starts again at day 1.
+- If `journal` can't print, it exits with 141 for a closed pipe, and otherwise with 101.

@@ -74,6 +74,7 @@ The rules on the whole program are at the end of src/main.stet. `stet prove --li
 **Requests and answers**
 - A request for approval is only sent after the journal has accepted it, with the same day, sale,
   part, card and amount. It's sent once at most, and never by a later run.
+- Taking a card asks just that card, for the amount that was given, or else for all that's due.
 - A payment is only saved as approved, declined, confirmed or reversed when the processor's latest
   answer says that about that very payment. Only a reply with a call's own number answers it.
 - After a save fails, nothing more is saved or sent, and no receipt or report is printed.
@@ -84,7 +85,9 @@ The rules on the whole program are at the end of src/main.stet. `stet prove --li
 - Giving up on a request marks it for reversal, and abandoning a bill marks every part that may have
   been approved. Only its own acknowledgment ends a reversal.
 - After a card or an `abandon`, each confirmation and reversal that the bill owes has been sent. Each
-  round of retries sends at least the one whose turn it is.
+  round of retries sends at least the one whose turn it is. "Sent" means that the till tried to
+  write it to the processor's pipe, or else couldn't start the processor.
+- A run never counts as having gone well while a sale is unfinished.
 
 **Restarts**
 - The book in memory is just what a replay of the journal's events gives. A record that makes no
@@ -103,18 +106,22 @@ The rules on the whole program are at the end of src/main.stet. `stet prove --li
   day's book and the processor's statement of that day has been written.
 - The till's statement is exactly its confirmed payments, and adds up to its paid bills. Each side's
   printed total and count are those of the money that its statement has as taken.
-- The report has one line for each payment on which the statements disagree, and for no other.
+- The report has an entry that names each payment on which the statements disagree, and no other.
+
+**The stand-in**
+- Its accounts' work on a request doesn't grow with the payments of other days.
 
 ## Where the proofs stop
 These are only tested:
-- **The disk.** The proofs are about one run. What they say across runs relies on the journal handing
-  back each record that it accepted, in order, and on one till using a folder at a time. Damage to
-  the very last record can look like a torn write, and that record is then dropped.
+- **The disk.** The proofs are about one run. What they say across runs relies on each record that
+  the journal accepted reaching the replay, in order, and on one till using a folder at a time. A
+  journal that loses its end, however many records that is, looks like a torn write. The till can
+  then forget a request, which the close lists, or print a second receipt that isn't marked COPY.
 - **Progress.** "After" and "once" above mean that the step ended without a failure or a panic. That
   a valid line is accepted, and that a round of retries comes every 5 seconds, is tested. The proofs
   also assume that replaying an event doesn't panic.
-- **The other end.** The pipes, the splitting of replies into lines, and the stand-in.
-- **The cashier's side.** Acting on the card and amount that were typed, the progress lines, the
+- **The other end.** The pipes, the splitting of replies into lines, and the stand-in's answers.
+- **The cashier's side.** Reading the card and the amount from a line, the progress lines, the
   padding of a receipt, the wording of a difference's line, `journal` and the exit codes.
 
 The tests compare receipts with charges, and the requests that the processor heard with those that
