@@ -108,9 +108,6 @@ The rules on the whole program are at the end of src/main.stet. `stet prove --li
   printed total and count are those of the money that its statement has as taken.
 - The report has an entry that names each payment on which the statements disagree, and no other.
 
-**The stand-in**
-- Its accounts' work on a request doesn't grow with the payments of other days.
-
 ## Where the proofs stop
 These are only tested:
 - **The disk.** The proofs are about one run. What they say across runs relies on each record that
@@ -120,7 +117,7 @@ These are only tested:
 - **Progress.** "After" and "once" above mean that the step ended without a failure or a panic. That
   a valid line is accepted, and that a round of retries comes every 5 seconds, is tested. The proofs
   also assume that replaying an event doesn't panic.
-- **The other end.** The pipes, the splitting of replies into lines, and the stand-in's answers.
+- **The other end.** The pipes, the splitting of replies into lines, and the stand-in.
 - **The cashier's side.** Reading the card and the amount from a line, the progress lines, the
   padding of a receipt, the wording of a difference's line, `journal` and the exit codes.
 

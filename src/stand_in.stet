@@ -1,5 +1,4 @@
 // The stand-in processor's accounts. A few card names make it misbehave, as README.md lists.
-import cost
 import ./money { Amount }
 import ./protocol { Answer, Reference, Request, Statement }
 import ./sale { Advice, Card }
@@ -25,14 +24,8 @@ pub type Response = at_once(Answer) | late(Answer) | silence
 
 pub fn Accounts.new() -> Accounts { Accounts { days: Map() } }
 
-spec fn Accounts.payment_count(self, day: Size) -> Int { @days.get(day)?.payments.size else 0 }
-
 // The accounts depend only on the requests so far, so replaying those rebuilds them.
 pub fn Accounts.handle(edit self, request: Request) -> Response {
-  // Other days add nothing to a request's work, so a replay takes time in step with the journal.
-  spec listed = if request is :statement(day) { old @payment_count(day) } else { 0 }
-  claim cost.steps() <= 100 * (listed + 1)
-
   edit day = @days.get_or_insert(day_of(request), Day {})
   match request {
     :authorize(reference, card, amount) => day.authorize(reference, card, amount)

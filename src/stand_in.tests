@@ -41,3 +41,14 @@ test "a long history of closed days is quick to replay" {
       and statement[reference] == :taken(5)
   }
 }
+
+test "a long history of reversals is quick to replay, whatever the card" {
+  card: Card = each("ann", "declined", "lost", "silent", "late", "stubborn")
+  var accounts = Accounts()
+  for day in 1..=200_000 {
+    reference = Reference { ..first, day }
+    _ = accounts.handle(:authorize(reference, card, 5))
+    while accounts.handle(:advise(reference, :reverse)) is :silence {}
+    expect accounts.handle(:statement(day)) == :at_once(:statement(Map()))
+  }
+}
