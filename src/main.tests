@@ -222,6 +222,33 @@ test "a line that's refused changes nothing, and the till goes on" with scenario
   })
 }
 
+test "the next customer's card doesn't pay the bill that a refused sale left open" with scenarios {
+  with_shop(() => {
+    result =
+      run_till("sale 50; card declined; sale 5; card bob; card bob 5; abandon; sale 5; card bob")
+    expect result.stdout.trim() == """
+      sale 1-1: 50.00 due
+      1-1-1 declined 50.00: declined
+      sale 1-1: 50.00 due
+      sale 1-1: canceled
+      sale 1-2: 5.00 due
+      1-2-1 bob 5.00: approved
+      1-2-1 bob 5.00: confirmed
+      --------------------------------
+      RECEIPT 1-2
+      bob                         5.00
+      TOTAL                       5.00
+      --------------------------------
+      """
+    expect result.exit_code == 1
+    expect result.stderr.trim() == """
+      till: line 3: sale 1-1 is still open
+      till: line 4: sale 1-1 is paused: resume or abandon it
+      till: line 5: sale 1-1 is paused: resume or abandon it
+      """
+  })
+}
+
 // Cuts the power before a stage is saved, and returns the lines that the restart prints.
 fn restart_after_cut(commands: Str, stage: Str) -> List<Text> {
   expect run_till(commands, "--cut-before {stage}").exit_code == 137
