@@ -640,3 +640,46 @@ test "a bill is charged just when its good cards add up to its total" (bills: Bi
     expect audit(printed + process.stdout(), bills.size, 3) == expected
   })
 }
+
+// What a cashier might enter. No card pays a whole bill, so one stays open until it's abandoned.
+table Entry    | line: Str {
+  sale         | "sale 100"
+  bare_sale    | "sale"
+  zero_sale    | " sale 0"
+  wordy_sale   | "sale\t5 dollars"
+  card         | "card ann 1"
+  large_card   | "card bob 101"
+  bad_card     | "card 4111"
+  resume       | "resume"
+  wordy_resume | "resume it"
+  abandon      | "abandon"
+  close        | "close"
+  unknown      | "sales 5"
+}
+
+type Entries = List<Entry> where it.size <= 20
+
+test "a card is asked just when a bill is open, and no refused sale has paused it" (
+  entries: Entries,
+) with scenarios {
+  var is_open = true, is_paused = false, expected = 0
+  for entry in entries {
+    match entry {
+      :sale if not is_open => is_open = true
+      :sale | :bare_sale | :zero_sale | :wordy_sale => is_paused = is_open
+      :card => if is_open and not is_paused { expected += 1 }
+      :resume => is_paused = false
+      :abandon => {
+        is_open = false
+        is_paused = false
+      }
+      :large_card | :bad_card | :wordy_resume | :close | :unknown => {}
+    }
+  }
+
+  with_shop(() => {
+    _ = run_till("sale 100;" + entries.map(entry => entry.line).join(";"))
+    expect saved_stages().count("requested") == expected
+    expect main_host().run_command("", program: "wiretap").stdout.count("requested") == expected
+  })
+}
