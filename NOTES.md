@@ -8,8 +8,6 @@
 - Should a close reverse a hold that the till has no record of, and stay open until that's
   acknowledged? That happens if the journal loses its end after a sync, by damage or an old backup.
   SPEC.md only says to list differences, so it's listed, the day closes and the money stays held.
-- Should a refused `sale` stop the cards after it? After `sale 50`, `card declined` and `sale 5`,
-  which is refused, `card bob` pays the open bill of 50.00. A cashier sees that, but a script doesn't.
 - Should a last line with no newline be refused? It's obeyed, so if the writer of `card ann 10` dies
   after the name, that card pays all that's due.
 - Should the till replace a processor that hangs? It only replaces one that quits, garbles a reply
@@ -29,6 +27,7 @@
 8. The journal only says that a payment was approved, declined, confirmed or reversed if the
    processor said that about that very payment.
 9. A restart begins with exactly the book that the last run had saved.
+10. After a refused `sale`, no card is asked to pay the open bill until the cashier resumes it.
 
 ## Other rules
 - One bill is open at a time, and it's abandoned if the input ends.
@@ -38,7 +37,8 @@
   unacknowledged, and there are no refunds.
 - Unacknowledged reversals and confirmations are all sent again at each start and each close. In
   between, the till tries them in turn every 5 seconds. They don't stop new sales.
-- A refused line changes no bill, and the lines after it still run.
+- A refused line changes no bill, and the lines after it still run. Only one whose first word is
+  `sale` pauses the open bill. A pause doesn't hold up reversals, and isn't in the journal.
 - The day stays open if the processor doesn't send its totals.
 - Money that the processor still holds unconfirmed is listed as a difference, and isn't in its total.
 - Days are numbered from 1, and end only with `close`, whatever the clock says.

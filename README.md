@@ -41,8 +41,12 @@ Start again, make a sale that goes well, and close the day:
 |-|-|
 | `sale AMOUNT` | Opens a bill |
 | `card NAME [AMOUNT]` | Asks a card for that amount, or for all that's due |
+| `resume` | Ends a pause, and prints what's due on the open bill |
 | `abandon` | Cancels the open bill |
 | `close` | Compares the day with the processor's, lists any differences, and starts the next day |
+
+If a `sale` line is refused while a bill is open, that bill is paused: every card is refused until
+you `resume` or `abandon` it. That keeps the next customer from paying it by mistake.
 
 `--timeout 2s` sets how long to wait for the processor. `--cut-before STAGE` ends the till with exit
 code 137 as it's about to save that stage: try `approved`, `confirmed` and `printed` for the three
@@ -75,6 +79,8 @@ The rules on the whole program are at the end of src/main.stet. `stet prove --li
 - A request for approval is only sent after the journal has accepted it, with the same day, sale,
   part, card and amount. It's sent once at most, and never by a later run.
 - Taking a card asks just that card, for the amount that was given, or else for all that's due.
+- A refused `sale` pauses any open bill, and no card is asked while it's paused. Only a `resume` or
+  an `abandon` line ends the pause.
 - A payment is only saved as approved, declined, confirmed or reversed when the processor's latest
   answer says that about that very payment. Only a reply with a call's own number answers it.
 - After a save fails, nothing more is saved or sent, and no receipt or report is printed.

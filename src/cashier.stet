@@ -6,14 +6,14 @@ import ./money { Amount }
 import ./rules { has_lost_no_save, is_new, is_saved_first, uses_new_references }
 import ./sale { Card, Refusal }
 import ./book { Unfinished }
-import ./till { Obstacle, Till }
+import ./till { Obstacle, Paused, Till }
 
 const retry_interval = 5s
 
-type Order = sale(total: Amount) | card(Card, share: Amount?) | abandon | close
+type Order = sale(total: Amount) | card(Card, share: Amount?) | resume | abandon | close
 
 table Typo | message: LogLine {
-  command  | "expected sale AMOUNT, card NAME [AMOUNT], abandon or close"
+  command  | "expected sale AMOUNT, card NAME [AMOUNT], resume, abandon or close"
   amount   | "expected an amount above zero, such as 12.50"
   card     | "expected a card's name: a letter, and then letters, digits or dashes"
 }
@@ -23,6 +23,7 @@ fn parse_order(line: Str) -> Order {
     ["sale", total] => :sale(parse_amount(total))
     ["card", name] => :card(parse_card(name), none)
     ["card", name, share] => :card(parse_card(name), parse_amount(share))
+    ["resume"] => :resume
     ["abandon"] => :abandon
     ["close"] => :close
     else => fail Typo.command
@@ -40,19 +41,31 @@ fn obey(edit till: Till, line: Str) -> LogLine? {
     has_lost_no_save() and is_saved_first(request) and is_new(request, old till.saved.book)
   }
 
+  // A refused `sale` pauses any open bill, and only the cashier's own word ends a pause.
+  claim if succeeds and result is not none and line.words().first() == "sale" {
+    till.is_paused or till.saved.book.open_sale() is none
+  }
+
+  claim if old till.is_paused and not till.is_paused {
+    line.words().list() is ["resume"] | ["abandon"]
+  }
+
   if line.is_blank() { return none }
   {
     match parse_order(line) {
       :sale(total) => till.begin_sale(total)
       :card(card, share) => till.take_card(card, share)
+      :resume => till.resume()
       :abandon => till.abandon_sale()
       :close => if not till.close_day() { return "the day closed with differences" }
     }
   } catch e {
+    // The cards that follow were meant for the new sale, so they mustn't pay the one that's open.
+    if line.words().first() == "sale" { till.pause() }
     return match e {
       Typo(typo) => typo.message
       Obstacle(obstacle) => obstacle.message
-      Refusal(:more_than_due(_)) | Unfinished(_) => "{e}"
+      Refusal(:more_than_due(_)) | Unfinished(_) | Paused(_) => "{e}"
       else => fail e
     }
   }
@@ -65,6 +78,10 @@ pub fn serve(edit till: Till) -> Bool {
   // What the last run left is dealt with first, and no bill is left open at the end.
   claim before obey { Till.recover returned _ }
   claim if succeeds { Till.recover returned _ and Till.shut_down returned _ }
+
+  // Only a line can end a pause.
+  claim never uses Till.resume except [obey]
+  claim never uses Till.abandon_sale except [obey]
 
   // A run never ends well with a sale in doubt.
   claim if succeeds and result { till.saved.book.sales.all(sale => sale.recovery() is none) }

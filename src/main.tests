@@ -204,20 +204,21 @@ test "a request that breaks the pipes is reversed, and isn't sent again" with sc
   )
 }
 
-test "a line that's refused changes nothing, and the till goes on" with scenarios {
+test "a line that's refused changes no bill, and the till goes on" with scenarios {
   with_shop(() => {
-    result =
-      run_till("card ann; sale 0; sale 5; sale 6; card 4111; card ann 6; pay; card ann; abandon")
+    result = run_till(
+      "card ann; sale 0; sale 5; sale 6; resume; card 4111; card ann 6; pay; card ann; abandon"
+    )
     expect result.exit_code == 1
     expect result.stdout.contains("1-1-1 ann 5.00: confirmed")
     expect result.stderr.trim() == """
       till: line 1: no sale is open
       till: line 2: expected an amount above zero, such as 12.50
       till: line 4: sale 1-1 is still open
-      till: line 5: expected a card's name: a letter, and then letters, digits or dashes
-      till: line 6: only 5.00 is due
-      till: line 7: expected sale AMOUNT, card NAME [AMOUNT], abandon or close
-      till: line 9: no sale is open
+      till: line 6: expected a card's name: a letter, and then letters, digits or dashes
+      till: line 7: only 5.00 is due
+      till: line 8: expected sale AMOUNT, card NAME [AMOUNT], resume, abandon or close
+      till: line 10: no sale is open
       """
   })
 }
@@ -246,6 +247,50 @@ test "the next customer's card doesn't pay the bill that a refused sale left ope
       till: line 4: sale 1-1 is paused: resume or abandon it
       till: line 5: sale 1-1 is paused: resume or abandon it
       """
+  })
+}
+
+test "resume ends a pause and says what's due, if a bill is open" with scenarios {
+  with_shop(() => {
+    result = run_till(
+      "sale 50; card ann 20; sale 5,00; card bob; resume; card cat 31; resume; card cat; resume"
+    )
+    expect result.stdout.trim() == """
+      sale 1-1: 50.00 due
+      1-1-1 ann 20.00: approved
+      sale 1-1: 30.00 due
+      sale 1-1: 30.00 due
+      sale 1-1: 30.00 due
+      1-1-2 cat 30.00: approved
+      1-1-1 ann 20.00: confirmed
+      1-1-2 cat 30.00: confirmed
+      --------------------------------
+      RECEIPT 1-1
+      ann                        20.00
+      cat                        30.00
+      TOTAL                      50.00
+      --------------------------------
+      """
+    expect result.exit_code == 1
+    expect result.stderr.trim() == """
+      till: line 3: expected an amount above zero, such as 12.50
+      till: line 4: sale 1-1 is paused: resume or abandon it
+      till: line 6: only 30.00 is due
+      till: line 9: no sale is open
+      """
+  })
+}
+
+test "a pause outlasts the retries, and comes before the test of what's due" with scenarios {
+  with_shop(() => {
+    process = start_command("run shop")
+    process.type_text("sale 5\ncard stubborn\nsale 7\n")
+    wait(1m)
+    process.type_text("card bob 7\n")
+    process.close_input()
+    expect process.wait_for_exit(1s) == 1
+    expect process.stdout().ends_with("1-1-1 stubborn 5.00: reversed\nsale 1-1: canceled\n")
+    expect process.stderr().ends_with("line 4: sale 1-1 is paused: resume or abandon it\n")
   })
 }
 

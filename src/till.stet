@@ -13,10 +13,19 @@ import ./rules {
 import ./sale { Advice, Card, Sale, SaleStage, Step }
 import ./saved_book { SavedBook }
 
-pub type Till { pub readonly saved: SavedBook, link: Link, retries: Size = 0 }
+pub type Till {
+  pub readonly saved: SavedBook,
+  pub readonly is_paused: Bool = false,  // This isn't saved, since a restart cancels the open bill.
+  link: Link,
+  retries: Size = 0,
+}
+  claim every method except [resume, abandon_sale] {
+    if old @is_paused { @is_paused }
+  }
+
   // These carry the rules in main.stet through each method, and through the loops that call it.
   claim every method except [ask] { uses_new_references(old @saved.book, @saved.book) }
-  claim every method except [ask] { has_lost_no_save() or fails error.Error }
+  claim every method except [ask, pause, resume] { has_lost_no_save() or fails error.Error }
   claim every method except [ask] {
     before Link.ask(_, request) {
       has_lost_no_save() and is_saved_first(request) and is_new(request, old @saved.book)
@@ -26,6 +35,12 @@ pub type Till { pub readonly saved: SavedBook, link: Link, retries: Size = 0 }
 pub table Obstacle | message: LogLine {
   no_open_sale     | "no sale is open"
   no_statement     | "the processor didn't send its totals"
+}
+
+pub data Paused { name: Text }
+
+pub Paused is Shown {
+  fn text(self) -> LogLine { "sale {@name} is paused: resume or abandon it" }
 }
 
 pub fn Till.new(take saved: SavedBook, take link: Link) -> Till { Till { saved, link } }
@@ -67,7 +82,17 @@ pub fn Till.recover(edit self) {
 
 pub fn Till.begin_sale(edit self, total: Amount) {
   @saved.record(:began(total))
-  @show_sale(@open_sale(), "{total} due")
+  @show_due(@open_sale())
+}
+
+// Keeps any open bill from taking cards, until it's resumed.
+pub fn Till.pause(edit self) uses nothing {
+  if @saved.book.open_sale() is not none { @is_paused = true }
+}
+
+pub fn Till.resume(edit self) {
+  @show_due(@open_sale())
+  @is_paused = false
 }
 
 // Asks a card for an amount, or for all that's due.
@@ -81,11 +106,16 @@ pub fn Till.take_card(edit self, card: Card, share: Amount?) {
     }
   }
 
+  claim if old @is_paused {
+    fails and SavedBook.record never called and Link.ask never called
+  }
+
   at = @open_sale()
+  if @is_paused { fail Paused { name: @saved.book.sale_name(at) } }
   amount: Amount = share else @saved.book.sales[at].due
   @request_approval(at, card, amount)
   @settle(at)
-  if @saved.book.open_sale() == at { @show_sale(at, "{@saved.book.sales[at].due} due") }
+  if @saved.book.open_sale() == at { @show_due(at) }
 }
 
 pub fn Till.abandon_sale(edit self) {
@@ -95,6 +125,7 @@ pub fn Till.abandon_sale(edit self) {
   }
 
   @cancel(@open_sale())
+  @is_paused = false
 }
 
 // Returns whether the processor agrees on every payment. The day closes either way.
@@ -184,6 +215,7 @@ pub fn Till.shut_down(edit self) -> Bool {
 fn Till.open_sale(self) -> Size { @saved.book.open_sale() else fail Obstacle.no_open_sale }
 
 fn Till.request_approval(edit self, at: Size, card: Card, amount: Amount) {
+  proved require not @is_paused
   claim @saved.book.matches_except(old @saved.book, at)
 
   // The request isn't left waiting: it's answered, or else it's to be reversed.
@@ -283,6 +315,9 @@ fn Till.ask(edit self, request: Request) -> Answer? {
   // The processor is only told to take or give back what the book says that it should.
   proved require if request is :advise(reference, advice) { @saved.book.owes(reference, advice) }
 
+  // No card is asked to pay a bill that's paused.
+  proved require if request is :authorize(_, _, _) { not @is_paused }
+
   @link.ask(request)
 }
 
@@ -317,6 +352,8 @@ fn Till.note(edit self, reference: Reference, step: Step, news: Str) {
 }
 
 fn Till.show_sale(self, at: Size, news: Str) { show("sale {@saved.book.sale_name(at)}: {news}") }
+
+fn Till.show_due(self, at: Size) { @show_sale(at, "{@saved.book.sales[at].due} due") }
 
 fn Till.show_part(self, reference: Reference, news: Str) {
   show("{@saved.book.describe(reference)}: {news}")
