@@ -294,6 +294,21 @@ test "a pause outlasts the retries, and comes before the test of what's due" wit
   })
 }
 
+test "a card whose amount was cut off doesn't pay all that's due" with scenarios {
+  with_shop(() => {
+    result = run_command("run shop", input: "sale 30\ncard bob 5\ncard ann")
+    expect result.stdout.trim() == """
+      sale 1-1: 30.00 due
+      1-1-1 bob 5.00: approved
+      sale 1-1: 25.00 due
+      sale 1-1: canceled
+      1-1-1 bob 5.00: reversed
+      """
+    expect result.exit_code == 1
+    expect result.stderr == "till: line 3: the line has no newline, so it may be cut short\n"
+  })
+}
+
 // Cuts the power before a stage is saved, and returns the lines that the restart prints.
 fn restart_after_cut(commands: Str, stage: Str) -> List<Text> {
   expect run_till(commands, "--cut-before {stage}").exit_code == 137
