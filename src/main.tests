@@ -45,7 +45,7 @@ fn with_shop(scene: fn()) {
 
 // Runs the till on these commands, which are separated by semicolons.
 fn run_till(commands: Str, options: Str = "") -> CommandResult {
-  run_command("run shop {options}", input: commands.replace(";", "\n"))
+  run_command("run shop {options}", input: commands.replace(";", "\n") + "\n")
 }
 
 // Calls the processor behind the till's back.
@@ -307,6 +307,31 @@ test "a card whose amount was cut off doesn't pay all that's due" with scenarios
     expect result.exit_code == 1
     expect result.stderr == "till: line 3: the line has no newline, so it may be cut short\n"
   })
+}
+
+// Returns how a run in a new shop goes, and the stages that it saves.
+fn outcome_of(input: Str) -> (CommandResult, Text) {
+  var outcome: (CommandResult, Text) = (CommandResult {}, "")
+  with_shop(() => outcome = (run_command("run shop", input), saved_stages()))
+  outcome
+}
+
+test "wherever the input is cut off, only its whole lines are obeyed" with scenarios {
+  script = "sale 30\ncard ann 10\r\n  resume\nabandon\nsale 12\ncard bob\nclose\n"
+  input = script[..each(0..=script.size)]
+  rest = input.cut_last('\n').1 else input
+  (result, stages) = outcome_of(input)
+  (whole, whole_stages) = outcome_of(input[..input.size - rest.size])
+  expect whole.exit_code == 0 and stages == whole_stages
+
+  line_number = input.count("\n") + 1
+  complaint = "till: line {line_number}: the line has no newline, so it may be cut short\n"
+  expect result
+    == if rest.is_blank() {
+      whole
+    } else {
+      CommandResult { ..whole, exit_code: 1, stderr: complaint }
+    }
 }
 
 // Cuts the power before a stage is saved, and returns the lines that the restart prints.
