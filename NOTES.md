@@ -8,8 +8,6 @@
 - Should a close reverse a hold that the till has no record of, and stay open until that's
   acknowledged? That happens if the journal loses its end after a sync, by damage or an old backup.
   SPEC.md only says to list differences, so it's listed, the day closes and the money stays held.
-- Should a last line with no newline be refused? It's obeyed, so if the writer of `card ann 10` dies
-  after the name, that card pays all that's due.
 - Should the till replace a processor that hangs? It only replaces one that quits, garbles a reply
   or lets its pipe fill, so until then, or a restart, no card is approved and the day can't close.
 - May closed days be trimmed from the journals? All are kept, and the stand-in replays its own while

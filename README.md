@@ -46,7 +46,8 @@ Start again, make a sale that goes well, and close the day:
 | `close` | Compares the day with the processor's, lists any differences, and starts the next day |
 
 If a `sale` line is refused while a bill is open, that bill is paused: every card is refused until
-you `resume` or `abandon` it. That keeps the next customer from paying it by mistake.
+you `resume` or `abandon` it. That keeps the next customer from paying it by mistake. A last
+line with no newline is refused too, unless it's blank, since it may have been cut short.
 
 `--timeout 2s` sets how long to wait for the processor. `--cut-before STAGE` ends the till with exit
 code 137 as it's about to save that stage: try `approved`, `confirmed` and `printed` for the three
@@ -81,6 +82,7 @@ The rules on the whole program are at the end of src/main.stet. `stet prove --li
 - Taking a card asks just that card, for the amount that was given, or else for all that's due.
 - A refused `sale` pauses any open bill, and no card is asked while it's paused. Only a `resume` or
   an `abandon` line ends the pause.
+- A line with no newline saves and sends nothing. Telling whether it had one is only tested.
 - A payment is only saved as approved, declined, confirmed or reversed when the processor's latest
   answer says that about that very payment. Only a reply with a call's own number answers it.
 - After a save fails, nothing more is saved or sent, and no receipt or report is printed.

@@ -6,19 +6,32 @@ import ./money { Amount }
 import ./rules { has_lost_no_save, is_new, is_saved_first, uses_new_references }
 import ./sale { Card, Refusal }
 import ./book { Unfinished }
+import ./saved_book { SavedBook }
 import ./till { Obstacle, Paused, Till }
 
 const retry_interval = 5s
+const byte_order_mark = "\u{feff}"
 
 type Order = sale(total: Amount) | card(Card, share: Amount?) | resume | abandon | close
 
-table Typo | message: LogLine {
-  command  | "expected sale AMOUNT, card NAME [AMOUNT], resume, abandon or close"
-  amount   | "expected an amount above zero, such as 12.50"
-  card     | "expected a card's name: a letter, and then letters, digits or dashes"
+table Typo  | message: LogLine {
+  command   | "expected sale AMOUNT, card NAME [AMOUNT], resume, abandon or close"
+  amount    | "expected an amount above zero, such as 12.50"
+  card      | "expected a card's name: a letter, and then letters, digits or dashes"
+  cut_short | "the line has no newline, so it may be cut short"
+}
+
+// Returns the next line with its newline, if it has one. The reader's own `read_line` hides that.
+fn read_line(edit input: io.Reader) -> Text? {
+  start = input.position()
+  var line = try input.read_until('\n')
+  if input.position() > start + line.size { line.push('\n') }
+  text = line.utf8_lossy()
+  if start == 0 { text.trim_prefix(byte_order_mark) } else { text }
 }
 
 fn parse_order(line: Str) -> Order {
+  if not line.ends_with("\n") { fail Typo.cut_short }
   match line.words().list() {
     ["sale", total] => :sale(parse_amount(total))
     ["card", name] => :card(parse_card(name), none)
@@ -40,6 +53,9 @@ fn obey(edit till: Till, line: Str) -> LogLine? {
   claim before Link.ask(_, request) {
     has_lost_no_save() and is_saved_first(request) and is_new(request, old till.saved.book)
   }
+
+  // A line that may be cut short saves and sends nothing.
+  claim if not line.ends_with("\n") { SavedBook.record never called and Link.ask never called }
 
   // A refused `sale` pauses any open bill, and only the cashier's own word ends a pause.
   claim if succeeds and result is not none and line.words().first() == "sale" {
@@ -100,14 +116,14 @@ pub fn serve(edit till: Till) -> Bool {
     }
 
     // A line that's half typed when the time runs out stays in the reader.
-    next = tasks.limit_waits(time_left, () => input.read_line()) catch e {
+    next = tasks.limit_waits(time_left, () => read_line(edit input)) catch e {
       if e.reason is :busy | :canceled and Clock.monotonic() >= retry_at { continue }
       fail e
     }
 
     line = next else break
     line_number += 1
-    if obey(edit till, line.utf8_lossy()) is some(complaint) {
+    if obey(edit till, line) is some(complaint) {
       Log.line("till: line {line_number}: {complaint}")
       has_complained = true
     }

@@ -334,6 +334,27 @@ test "wherever the input is cut off, only its whole lines are obeyed" with scena
     }
 }
 
+test "a blank last line needs no newline" with scenarios {
+  (result, _) = outcome_of("sale 2\nresume\ncard ann\n  ")
+  expect result.exit_code == 0 and result.stderr == ""
+  expect result.stdout.trim() == """
+    sale 1-1: 2.00 due
+    sale 1-1: 2.00 due
+    1-1-1 ann 2.00: approved
+    1-1-1 ann 2.00: confirmed
+    --------------------------------
+    RECEIPT 1-1
+    ann                         2.00
+    TOTAL                       2.00
+    --------------------------------
+    """
+}
+
+test "the input may have a byte-order mark and CR LF" with scenarios {
+  expect outcome_of("\u{feff}sale 2\r\n\r\ncard ann\r\n") == outcome_of("sale 2\ncard ann\n")
+  expect outcome_of("\u{feff}sale 2").0.stderr.contains("no newline")
+}
+
 // Cuts the power before a stage is saved, and returns the lines that the restart prints.
 fn restart_after_cut(commands: Str, stage: Str) -> List<Text> {
   expect run_till(commands, "--cut-before {stage}").exit_code == 137
