@@ -544,14 +544,20 @@ test "the close lists what was done behind the till's back" with scenarios {
   })
 }
 
-test "the close lists a hold that the till forgot when its journal lost its end" with scenarios {
+test "the close reverses a hold that the till forgot when its journal lost its end" with scenarios {
   with_shop(() => {
     expect run_till("sale 5; card ann", "--cut-before approved").exit_code == 137
     journal = read_file_bytes("shop/till.0") else panic("there's no journal")
     write_file("shop/till.0", journal.cut_bytes("ann").0)
     result = run_till("close")
     expect result.exit_code == 1
-    expect result.stdout.contains("1-1-1: till has nothing, processor holds 5.00 unconfirmed")
+    expect result.stdout.lines().last_items(3) == [
+      "  1-1-1: till has nothing, processor holds 5.00 unconfirmed",
+      "1-1-1 hold of 5.00: reversed",
+      "day 1 closed",
+    ]
+
+    expect ask_processor(:statement(1)) == :statement(Map())
   })
 }
 
