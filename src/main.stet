@@ -87,6 +87,11 @@ claim before SavedBook.record(saved, event) {
   if event is :closed { rules.has_reported(saved.book) }
 }
 
+// Nor does it close on a hold that the till has nothing for, until its reversal is acknowledged.
+claim before SavedBook.record(_, event) {
+  if event is :closed { rules.has_reversed_forgotten_holds() }
+}
+
 // The till only writes its journal through SavedBook. The stand-in keeps a journal of its own.
 claim never uses files except [
   files.read,

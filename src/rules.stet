@@ -107,4 +107,21 @@ pub spec fn has_reported(book: Book) -> Bool {
     and identical(heard, theirs)
 }
 
+// Whether the latest report says "till has nothing, processor holds" of this payment.
+pub spec fn is_listed_as_forgotten(reference: Reference) -> Bool {
+  last closing.report(_, ours, theirs) returned _
+    and not ours.has(reference)
+    and theirs.get(reference) is some(:held(_))
+}
+
+pub spec fn was_reversed(reference: Reference) -> Bool {
+  any Link.ask(_, request) returned some(:acknowledged) { request == :advise(reference, :reverse) }
+}
+
+pub spec fn has_reversed_forgotten_holds() -> Bool {
+  every reference: Reference {
+    if is_listed_as_forgotten(reference) { was_reversed(reference) }
+  }
+}
+
 pub spec fn has_lost_no_save() -> Bool { wal.BlockingLog.append never failed }
