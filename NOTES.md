@@ -5,9 +5,6 @@
   and the till has no way to mend one, so the day closes.
 - Should a restart let the cashier finish a bill that was partly paid? The customers may have left,
   so it's canceled, and each card that may have been charged is reversed.
-- Should a close reverse a hold that the till has no record of, and stay open until that's
-  acknowledged? That happens if the journal loses its end after a sync, by damage or an old backup.
-  SPEC.md only says to list differences, so it's listed, the day closes and the money stays held.
 - Should the till replace a processor that hangs? It only replaces one that quits, garbles a reply
   or lets its pipe fill, so until then, or a restart, no card is approved and the day can't close.
 - May closed days be trimmed from the journals? All are kept, and the stand-in replays its own while
@@ -18,7 +15,8 @@
    it's sent, and it's never sent twice.
 2. A card that got no answer isn't charged: its request is reversed until that's acknowledged.
 3. Nobody pays toward an abandoned bill: every part that may have been approved is reversed.
-4. A paid bill is charged exactly its total, and none of that is ever reversed.
+4. A paid bill is charged exactly its total, and none of that is ever reversed, unless the journal
+   has lost it.
 5. Every paid bill gets a receipt, no other bill does, and any second receipt is marked as a copy.
 6. The day doesn't close while a sale is in doubt.
 7. Closing the day lists every payment on which the till and the processor disagree, and no other.
@@ -26,6 +24,8 @@
    processor said that about that very payment.
 9. A restart begins with exactly the book that the last run had saved.
 10. After a refused `sale`, no card is asked to pay the open bill until the cashier resumes it.
+11. The day never closes while a hold that its report lists, and that the till has nothing for, lacks
+    an acknowledged reversal.
 
 ## Other rules
 - One bill is open at a time, and it's abandoned if the input ends.
@@ -39,6 +39,8 @@
   `sale` pauses the open bill. A pause doesn't hold up reversals, and isn't in the journal.
 - The day stays open if the processor doesn't send its totals.
 - Money that the processor still holds unconfirmed is listed as a difference, and isn't in its total.
+- The till "has nothing" for a payment that it saved as declined or reversed, too. Only a close looks
+  for holds on such payments, and the till's journal gains no lines for them.
 - Days are numbered from 1, and end only with `close`, whatever the clock says.
 - An amount is above zero and in whole cents. A card's name is a letter and then letters, digits or
   dashes, so that a real card number is refused.

@@ -49,6 +49,10 @@ If a `sale` line is refused while a bill is open, that bill is paused: every car
 you `resume` or `abandon` it. That keeps the next customer from paying it by mistake. A last
 line with no newline is refused too, unless it's blank, since it may have been cut short.
 
+After its report, a close sends one reversal for each payment that it listed as `till has nothing,
+processor holds`. Unless all are acknowledged, the close is refused: sales can go on, and the next
+close tries again. Other differences are only listed.
+
 `--timeout 2s` sets how long to wait for the processor. `--cut-before STAGE` ends the till with exit
 code 137 as it's about to save that stage: try `approved`, `confirmed` and `printed` for the three
 decisions. Killing it works too.
@@ -73,6 +77,10 @@ The stand-in approves every card but these:
 | `late` | It's approved, but the answer comes after the till has given up |
 | `stubborn` | As for `silent`, and the first three reversals are ignored |
 
+## Limits
+- The till can't know whether a hold that it has forgotten had paid a bill. A close reverses it
+  anyway, so after you restore an old journal, a customer may have a receipt and not be charged.
+
 ## What's proved
 The rules on the whole program are at the end of src/main.stet. `stet prove --list-claims` has all.
 
@@ -89,7 +97,8 @@ The rules on the whole program are at the end of src/main.stet. `stet prove --li
 
 **Bills and reversals**
 - A bill counts as paid just when its approved cards add up to exactly its total. A confirmation is
-  only sent for a card that pays such a bill, and a reversal is never sent for one.
+  only sent for a card that pays such a bill, and a reversal is never sent for one that's in the
+  day's book.
 - Giving up on a request marks it for reversal, and abandoning a bill marks every part that may have
   been approved. Only its own acknowledgment ends a reversal.
 - After a card or an `abandon`, each confirmation and reversal that the bill owes has been sent. Each
@@ -115,19 +124,23 @@ The rules on the whole program are at the end of src/main.stet. `stet prove --li
 - The till's statement is exactly its confirmed payments, and adds up to its paid bills. Each side's
   printed total and count are those of the money that its statement has as taken.
 - The report has an entry that names each payment on which the statements disagree, and no other.
+- The day can't close until the processor has acknowledged a reversal of each hold that the report
+  lists and the till has nothing for. A close sends one for each, even if another goes unanswered.
+  Apart from those, the till only sends the confirmations and reversals that its book owes.
 
 ## Where the proofs stop
 These are only tested:
 - **The disk.** The proofs are about one run. What they say across runs relies on each record that
   the journal accepted reaching the replay, in order, and on one till using a folder at a time. A
   journal that loses its end, however many records that is, looks like a torn write. The till can
-  then forget a request, which the close lists, or print a second receipt that isn't marked COPY.
+  then forget a payment, which the close lists, or print a second receipt that isn't marked COPY.
 - **Progress.** "After" and "once" above mean that the step ended without a failure or a panic. That
   a valid line is accepted, and that a round of retries comes every 5 seconds, is tested. The proofs
   also assume that replaying an event doesn't panic.
 - **The other end.** The pipes, the splitting of replies into lines, and the stand-in.
 - **The cashier's side.** Reading the card and the amount from a line, the progress lines, the
-  padding of a receipt, the wording of a difference's line, `journal` and the exit codes.
+  padding of a receipt, the wording of a difference's line, the order of a close's reversals,
+  `journal` and the exit codes.
 
 The tests compare receipts with charges, and the requests that the processor heard with those that
 the till saved, under simulated kills, power cuts and disk faults. They also try a processor whose

@@ -199,6 +199,11 @@ pub spec fn Book.owes(self, reference: Reference, advice: Advice) -> Bool {
   }
 }
 
+// Whether the till either has no such payment today, or is done with it and took no money.
+pub spec fn Book.has_nothing_for(self, reference: Reference) -> Bool {
+  @part(reference)?.stage is none | some(:declined | :reversed)
+}
+
 pub spec fn names_each_once(advices: [(Reference, Advice)]) -> Bool {
   every later in 0..advices.size {
     every earlier in 0..later { advices[earlier].0 != advices[later].0 }

@@ -1,5 +1,6 @@
 // Compares the till's day with the processor's.
 import ./book { Book }
+import ./money { Amount }
 import ./protocol { Charge, Reference, Statement }
 import ./sale { Part }
 
@@ -78,6 +79,24 @@ pub fn differences(ours: Statement, theirs: Statement) -> Set<Reference> {
   }
 
   found
+}
+
+// Returns the holds that the till has nothing for, in the order in which the report lists them.
+pub fn forgotten_holds(ours: Statement, theirs: Statement) -> Map<Reference, Amount> {
+  claim every reference: Reference {
+    if not ours.has(reference) and theirs.get(reference) is some(:held(amount)) {
+      result.get(reference) == amount
+    } else {
+      not result.has(reference)
+    }
+  }
+
+  var holds = Map<Reference, Amount>()
+  for reference, charge in theirs {
+    if charge is :held(amount) and not ours.has(reference) { holds[reference] = amount }
+  }
+
+  holds
 }
 
 pub fn report(day: Size, ours: Statement, theirs: Statement) -> Text {

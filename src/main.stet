@@ -4,6 +4,7 @@ import exec
 import io
 import ./book { Stage }
 import ./cashier
+import ./closing
 import ./history
 import ./link { Link }
 import ./processor
@@ -51,6 +52,15 @@ fn main() -> u8 {
 claim never uses network except [Link.ask]
 claim never uses Link.ask except [Till.ask]
 
+// The only advice that the book doesn't owe is a close's reversal of a hold that its report lists.
+claim never uses Till.reverse_holds except [Till.close_day]
+
+claim before Till.ask(core, request) {
+  if request is :advise(reference, advice) and not core.saved.book.owes(reference, advice) {
+    rules.is_listed_as_forgotten(reference)
+  }
+}
+
 // A request for approval is saved before it's sent, under the reference that a reversal would name.
 claim before Link.ask(_, request) { rules.is_saved_first(request) }
 
@@ -82,9 +92,17 @@ claim before SavedBook.record(saved, event) {
 }
 
 // A day only closes once it has been compared with the processor's statement of that same day, and
-// the whole report has been written.
+// the whole report has been written. The reversal of its holds comes in between.
+claim before Till.reverse_holds(core, holds) {
+  rules.has_reported(core.saved.book)
+    and last closing.report(_, ours, theirs) returned _
+    and holds == closing.forgotten_holds(ours, theirs)
+}
+
 claim before SavedBook.record(saved, event) {
-  if event is :closed { rules.has_reported(saved.book) }
+  if event is :closed {
+    last Till.reverse_holds(core, _) returned _ and identical(core.saved.book, saved.book)
+  }
 }
 
 // Nor does it close on a hold that the till has nothing for, until its reversal is acknowledged.

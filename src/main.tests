@@ -7,8 +7,9 @@ import server/scenarios {
   start_command, wait, write_file,
 }
 import server/wal
-import ./money { Money }
+import ./money { Amount, Money }
 import ./protocol { Answer, Call, Reference, Reply, Request }
+import ./sale { Card }
 
 fn with_machine(scene: fn()) {
   scenarios.run(
@@ -54,6 +55,12 @@ fn ask_processor(request: Request) -> Answer {
   reply = json.decode<Reply>(result.stdout) catch e { panic("{e}: {result.stderr}") }
   expect reply.trace == 7
   reply.answer
+}
+
+// Has the processor hold money that the till knows nothing about.
+fn leave_hold(reference: Reference, card: Card, amount: Amount) {
+  call = Call { trace: 7, request: :authorize(reference, card, amount) }
+  expect run_command("processor shop", input: json.encode(call)).exit_code == 0
 }
 
 const first_payment = Reference { day: 1, sale: 0, part: 0 }
@@ -535,10 +542,11 @@ test "the close lists what was done behind the till's back" with scenarios {
     _ = ask_processor(:authorize(Reference { ..first_payment, sale: 8 }, "eve", 3))
     result = run_till("close")
     expect result.exit_code == 1
-    expect result.stdout.lines().last_items(4) == [
+    expect result.stdout.lines().last_items(5) == [
       "2 differences",
       "  1-1-1: till took 5.00, processor has nothing",
       "  1-9-1: till has nothing, processor holds 3.00 unconfirmed",
+      "1-9-1 hold of 3.00: reversed",
       "day 1 closed",
     ]
   })
@@ -557,6 +565,73 @@ test "the close reverses a hold that the till forgot when its journal lost its e
       "day 1 closed",
     ]
 
+    expect ask_processor(:statement(1)) == :statement(Map())
+  })
+}
+
+test "a hold in doubt keeps the day open, and only a close tries it again" with scenarios {
+  with_shop(() => {
+    leave_hold(Reference { ..first_payment, sale: 8 }, "stubborn", 4)
+    leave_hold(Reference { ..first_payment, sale: 2 }, "cat", 8)
+    process = start_command("run shop")
+    process.type_text("close\n")
+    wait(1m)
+    process.close_input()
+    expect process.wait_for_exit(1s) == 1
+    expect process.stderr() == "till: line 1: a hold is still in doubt\n"
+    expect process.stdout().lines().last_items(4) == [
+      "  1-9-1: till has nothing, processor holds 4.00 unconfirmed",
+      "  1-3-1: till has nothing, processor holds 8.00 unconfirmed",
+      "1-9-1 hold of 4.00: in doubt, will reverse it again",
+      "1-3-1 hold of 8.00: reversed",
+    ]
+
+    expect run_till("") == CommandResult {}
+    expect run_till("close; close; close").stderr.lines() == [
+      "till: line 1: a hold is still in doubt",
+      "till: line 2: a hold is still in doubt",
+      "till: line 3: the day closed with differences",
+    ]
+
+    expect saved_stages() == "closed"
+  })
+}
+
+// Approves any card, and acknowledges any advice, but says that the first payment is still held.
+fn respond_with_a_hold(call: Call) -> Text? {
+  reply_line(call.trace, match call.request {
+    :authorize(_, _, _) => :approved
+    :advise(_, _) => :acknowledged
+    :statement(_) => :statement(Map.of_pairs([(first_payment, :held(5))]))
+  })
+}
+
+test "a hold on a confirmed payment is only listed" with scenarios {
+  with_processor(respond_with_a_hold, () => {
+    expect run_till("sale 5; card ann; close").stdout.lines().last_items(2)
+      == ["  1-1-1: till took 5.00, processor holds 5.00 unconfirmed", "day 1 closed"]
+    expect not requests_heard().has(:advise(first_payment, :reverse))
+  })
+}
+
+test "a hold is reversed again if the processor still lists it" with scenarios {
+  with_processor(respond_with_a_hold, () => {
+    expect run_till("sale 5; card ann 1; abandon; close").stdout.lines().last_items(2)
+      == ["1-1-1 hold of 5.00: reversed", "day 1 closed"]
+    expect requests_heard().count(request => request == :advise(first_payment, :reverse)) == 2
+  })
+}
+
+test "whatever fails, the day doesn't close on a forgotten hold" with scenarios {
+  with_shop(() => {
+    leave_hold(first_payment, "ann", 5)
+    leave_hold(Reference { ..first_payment, part: 1 }, "bob", 7)
+    _ = simulate(() => run_till("close"))
+
+    // This syncs any `closed` that a power cut could still undo.
+    expect run_till("").exit_code == 0
+    if saved_stages() == "" { expect run_till("close").stdout.ends_with("day 1 closed\n") }
+    expect saved_stages() == "closed"
     expect ask_processor(:statement(1)) == :statement(Map())
   })
 }

@@ -119,8 +119,8 @@ pub spec fn was_reversed(reference: Reference) -> Bool {
 }
 
 pub spec fn has_reversed_forgotten_holds() -> Bool {
-  every reference: Reference {
-    if is_listed_as_forgotten(reference) { was_reversed(reference) }
+  last closing.report(_, ours, theirs) returned _ and every reference, charge in theirs {
+    if charge is :held(_) and not ours.has(reference) { was_reversed(reference) }
   }
 }
 

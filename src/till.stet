@@ -8,7 +8,7 @@ import ./protocol { Answer, Reference, Request }
 import ./receipt
 import ./rules {
   has_lost_no_save, has_settled, is_new, is_receipt_for, is_saved_first, uses_new_references,
-  was_sent,
+  was_reversed, was_sent,
 }
 import ./sale { Advice, Card, Sale, SaleStage, Step }
 import ./saved_book { SavedBook }
@@ -25,7 +25,9 @@ pub type Till {
 
   // These carry the rules in main.stet through each method, and through the loops that call it.
   claim every method except [ask] { uses_new_references(old @saved.book, @saved.book) }
-  claim every method except [ask, pause, resume] { has_lost_no_save() or fails error.Error }
+  claim every method except [ask, pause, resume, reverse_holds] {
+    has_lost_no_save() or fails error.Error
+  }
   claim every method except [ask] {
     before Link.ask(_, request) {
       has_lost_no_save() and is_saved_first(request) and is_new(request, old @saved.book)
@@ -35,6 +37,7 @@ pub type Till {
 pub table Obstacle | message: LogLine {
   no_open_sale     | "no sale is open"
   no_statement     | "the processor didn't send its totals"
+  hold_in_doubt    | "a hold is still in doubt"
 }
 
 pub data Paused { name: Text }
@@ -128,7 +131,8 @@ pub fn Till.abandon_sale(edit self) {
   @is_paused = false
 }
 
-// Returns whether the processor agrees on every payment. The day closes either way.
+// Returns whether the processor agrees on every payment. The day closes either way, once any holds
+// that the till had forgotten are reversed.
 pub fn Till.close_day(edit self) -> Bool {
   claim if succeeds { @saved.book.day == old @saved.book.day + 1 }
   claim if succeeds {
@@ -150,6 +154,7 @@ pub fn Till.close_day(edit self) -> Bool {
 
   // The report comes first, so that a power cut can't close the day with its differences unseen.
   io.write_stdout(closing.report(day, ours, theirs))
+  @reverse_holds(closing.forgotten_holds(ours, theirs))
   @saved.record(:closed)
   show("day {day} closed")
   ours == theirs
@@ -311,9 +316,40 @@ fn Till.advise(edit self, reference: Reference, advice: Advice) -> Bool {
   true
 }
 
+// Sends one reversal for each hold, and fails unless all are acknowledged. Nothing is saved, since
+// the next close finds any that are left in the processor's statement.
+fn Till.reverse_holds(edit self, holds: Map<Reference, Amount>) {
+  proved require every reference, _ in holds { @saved.book.has_nothing_for(reference) }
+  claim identical(@saved.book, old @saved.book) and SavedBook.record never called
+  claim if succeeds {
+    every reference, _ in holds { was_reversed(reference) }
+  }
+
+  claim if succeeds or fails Obstacle {
+    Link.ask.calls.size == holds.size
+      and every reference, _ in holds { was_sent(reference, :reverse) }
+  }
+
+  var is_in_doubt = false
+  for reference, amount in holds {
+    if @ask(:advise(reference, :reverse)) == :acknowledged {
+      show("{reference} hold of {amount}: reversed")
+    } else {
+      show("{reference} hold of {amount}: in doubt, will reverse it again")
+      is_in_doubt = true
+    }
+  }
+
+  if is_in_doubt { fail Obstacle.hold_in_doubt }
+}
+
 fn Till.ask(edit self, request: Request) -> Answer? {
-  // The processor is only told to take or give back what the book says that it should.
-  proved require if request is :advise(reference, advice) { @saved.book.owes(reference, advice) }
+  // The processor is only told to take or give back what the book says that it should, or to give
+  // back what the book has nothing for.
+  proved require if request is :advise(reference, advice) {
+    @saved.book.owes(reference, advice)
+      or (advice is :reverse and @saved.book.has_nothing_for(reference))
+  }
 
   // No card is asked to pay a bill that's paused.
   proved require if request is :authorize(_, _, _) { not @is_paused }
