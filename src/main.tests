@@ -569,6 +569,31 @@ test "the close reverses a hold that the till forgot when its journal lost its e
   })
 }
 
+// Runs these commands, and then restores one side's journal from a backup made before them.
+fn run_and_forget(journal: Str, commands: Str) {
+  path = "shop/{journal}.0"
+  backup = read_file_bytes(path) else panic("there's no journal")
+  expect run_till(commands).exit_code == 0
+  write_file(path, backup)
+}
+
+test "a paid sale that the backup lacks is listed, even if its number is reversed" with scenarios {
+  with_shop(() => {
+    _ = run_till("sale 5; card ann")
+    run_and_forget("till", "sale 30; card bob")
+    result = run_till("sale 7; card lost; abandon; close")
+    expect result.stdout.contains("1-2-1 lost 7.00: reversed")
+    expect result.stdout.lines().last_items(4) == [
+      "  processor: 35.00 in 2 payments",
+      "1 difference",
+      "  1-2-1: till has nothing, processor took 30.00",
+      "day 1 closed",
+    ]
+
+    expect result.exit_code == 1
+  })
+}
+
 test "a hold in doubt keeps the day open, and only a close tries it again" with scenarios {
   with_shop(() => {
     leave_hold(Reference { ..first_payment, sale: 8 }, "stubborn", 4)
