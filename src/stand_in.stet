@@ -19,13 +19,24 @@ type Day {
   payments: Map<Reference, Payment> = Map(),
   used: Set<Reference> = Set(),  // Every reference that has been heard of, even just in a reversal.
 }
+  claim every reference, _ in @payments { @used.has(reference) }
 
 pub type Response = at_once(Answer) | late(Answer) | silence
 
 pub fn Accounts.new() -> Accounts { Accounts { days: Map() } }
 
+spec fn Accounts.amount_taken(self, reference: Reference) -> Amount? {
+  payment = try (try @days.get(reference.day)).payments.get(reference)
+  if payment.standing is :taken { payment.amount } else { none }
+}
+
 // The accounts depend only on the requests so far, so replaying those rebuilds them.
 pub fn Accounts.handle(edit self, request: Request) -> Response {
+  // No request gives back money that was taken.
+  claim every reference: Reference {
+    if (old self).amount_taken(reference) is some(amount) { @amount_taken(reference) == amount }
+  }
+
   edit day = @days.get_or_insert(day_of(request), Day {})
   match request {
     :authorize(reference, card, amount) => day.authorize(reference, card, amount)
