@@ -20,12 +20,15 @@ fn with_machine(scene: fn()) {
   )
 }
 
-// Prints each request for approval in the processor's journal, as the till's journal would show it.
+// Prints each reversal in the processor's journal, and each request for approval as the till's
+// journal would show it.
 fn wiretap() -> u8 {
   wal.read("shop", "processor", record => {
     request = bytes.try_decode<Request>(record) else return false
-    if request is :authorize(reference, card, amount) {
-      Console.print("requested  {reference} {card} {amount}")
+    match request {
+      :authorize(reference, card, amount) => Console.print("requested  {reference} {card} {amount}")
+      :advise(reference, :reverse) => Console.print("reversal {reference}")
+      :advise(_, :confirm) | :statement(_) => {}
     }
 
     true
@@ -535,10 +538,17 @@ test "each day closes with its own totals" with scenarios {
   })
 }
 
+// Runs these commands, and then restores one side's journal from a backup made before them.
+fn run_and_forget(journal: Str, commands: Str) {
+  path = "shop/{journal}.0"
+  backup = read_file_bytes(path) else panic("there's no journal")
+  expect run_till(commands).exit_code == 0
+  write_file(path, backup)
+}
+
 test "the close lists what was done behind the till's back" with scenarios {
   with_shop(() => {
-    _ = run_till("sale 5; card ann")
-    _ = ask_processor(:advise(first_payment, :reverse))
+    run_and_forget("processor", "sale 5; card ann")
     _ = ask_processor(:authorize(Reference { ..first_payment, sale: 8 }, "eve", 3))
     result = run_till("close")
     expect result.exit_code == 1
@@ -567,14 +577,6 @@ test "the close reverses a hold that the till forgot when its journal lost its e
 
     expect ask_processor(:statement(1)) == :statement(Map())
   })
-}
-
-// Runs these commands, and then restores one side's journal from a backup made before them.
-fn run_and_forget(journal: Str, commands: Str) {
-  path = "shop/{journal}.0"
-  backup = read_file_bytes(path) else panic("there's no journal")
-  expect run_till(commands).exit_code == 0
-  write_file(path, backup)
 }
 
 test "a paid sale that the backup lacks is listed, even if its number is reversed" with scenarios {
@@ -663,8 +665,7 @@ test "whatever fails, the day doesn't close on a forgotten hold" with scenarios 
 
 test "a power cut after the report leaves the day to be closed again" with scenarios {
   with_shop(() => {
-    _ = run_till("sale 5; card ann")
-    _ = ask_processor(:advise(first_payment, :reverse))
+    run_and_forget("processor", "sale 5; card ann")
     cut = run_till("close", "--cut-before closed")
     expect cut.exit_code == 137 and cut.stdout.contains("1 difference\n")
     main_host().power_loss()
@@ -757,20 +758,24 @@ fn audit(take printed: Text, sale_count: Size, total: Money) -> List<Size> {
   }
 
   expect run_till("close").exit_code == 0
-  audit_requests()
+  audit_requests(statement.keys())
   sold
 }
 
-// The processor has heard no request twice, and none that the till has forgotten.
-fn audit_requests() {
+// The processor has heard no request twice, and none that the till has forgotten. Nor has it heard
+// a reversal for a card that paid, which wouldn't show in its statement once the money is taken.
+fn audit_requests(paid: [Reference]) {
   heard = main_host().run_command("", program: "wiretap")
   saved = run_command("journal shop").stdout
   expect heard.exit_code == 0
-  expect heard.stdout.count("\n") >= saved.count("\napproved") + saved.count("\ndeclined")
-  for line in heard.stdout.lines() {
+  requests = heard.stdout.lines().filter(line => line.starts_with("requested"))
+  expect requests.size >= saved.count("\napproved") + saved.count("\ndeclined")
+  for line in requests {
     expect saved.lines().has(line)
     expect heard.stdout.count(" {line.words().list()[1]} ") == 1
   }
+
+  for reference in paid { expect not heard.stdout.lines().has("reversal {reference}") }
 }
 
 fn survives_faults(commands: Str) {
