@@ -26,6 +26,7 @@
 10. After a refused `sale`, no card is asked to pay the open bill until the cashier resumes it.
 11. The day never closes while a hold that its report lists, and that the till has nothing for, lacks
     an acknowledged reversal.
+12. A reversal never gives back money that was taken.
 
 ## Other rules
 - One bill is open at a time, and it's abandoned if the input ends.
@@ -41,6 +42,8 @@
 - Money that the processor still holds unconfirmed is listed as a difference, and isn't in its total.
 - The till "has nothing" for a payment that it saved as declined or reversed, too. Only a close looks
   for holds on such payments, and the till's journal gains no lines for them.
+- A reversal that names money already taken is acknowledged at once, even for a `stubborn` card. The
+  till shows it as reversed, and the close lists the money.
 - Days are numbered from 1, and end only with `close`, whatever the clock says.
 - An amount is above zero and in whole cents. A card's name is a letter and then letters, digits or
   dashes, so that a real card number is refused.

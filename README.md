@@ -104,6 +104,7 @@ The rules on the whole program are at the end of src/main.stet. `stet prove --li
 - After a card or an `abandon`, each confirmation and reversal that the bill owes has been sent. Each
   round of retries sends at least the one whose turn it is. "Sent" means that the till tried to
   write it to the processor's pipe, or else couldn't start the processor.
+- Once the stand-in's accounts have money as taken, no reversal or other request gives it back.
 - A run never counts as having gone well while a sale is unfinished.
 
 **Restarts**
@@ -137,7 +138,7 @@ These are only tested:
 - **Progress.** "After" and "once" above mean that the step ended without a failure or a panic. That
   a valid line is accepted, and that a round of retries comes every 5 seconds, is tested. The proofs
   also assume that replaying an event doesn't panic.
-- **The other end.** The pipes, the splitting of replies into lines, and the stand-in.
+- **The other end.** The pipes, the splitting of replies into lines, and the rest of the stand-in.
 - **The cashier's side.** Reading the card and the amount from a line, the progress lines, the
   padding of a receipt, the wording of a difference's line, the order of a close's reversals,
   `journal` and the exit codes.

@@ -624,6 +624,76 @@ test "a hold in doubt keeps the day open, and only a close tries it again" with 
   })
 }
 
+const forgotten_calls = """
+  \{"trace":1,"request":\{"authorize":["1-1-1","bob",30.00]}}
+  \{"trace":2,"request":\{"advise":["1-1-1","confirm"]}}
+  \{"trace":3,"request":\{"authorize":["1-2-1","stubborn",4.00]}}
+  \{"trace":4,"request":\{"authorize":["1-3-1","cat",8.00]}}
+  """
+
+test "sales go on under forgotten numbers, until a close has reversed every hold" with scenarios {
+  with_shop(() => {
+    expect run_command("processor shop", input: forgotten_calls + "\n") == CommandResult {
+      stdout: reply_line(1, :approved) + reply_line(2, :acknowledged) + reply_line(4, :approved),
+    }
+
+    first = run_till("sale 7; card lost; abandon; close", "--timeout 1s")
+    expect first.exit_code == 1 and first.stderr == "till: line 4: a hold is still in doubt\n"
+    expect first.stdout.trim() == """
+      sale 1-1: 7.00 due
+      1-1-1 lost 7.00: no answer
+      1-1-1 lost 7.00: reversed
+      sale 1-1: 7.00 due
+      sale 1-1: canceled
+      totals for day 1
+        till: 0.00 in 0 payments
+        processor: 30.00 in 1 payment
+      3 differences
+        1-1-1: till has nothing, processor took 30.00
+        1-2-1: till has nothing, processor holds 4.00 unconfirmed
+        1-3-1: till has nothing, processor holds 8.00 unconfirmed
+      1-2-1 hold of 4.00: in doubt, will reverse it again
+      1-3-1 hold of 8.00: reversed
+      """
+
+    report = """
+      totals for day 1
+        till: 6.00 in 1 payment
+        processor: 36.00 in 2 payments
+      2 differences
+        1-1-1: till has nothing, processor took 30.00
+        1-2-1: till has nothing, processor holds 4.00 unconfirmed
+      """
+    second = run_till("sale 6; card dan; card dan; close; close; close; close", "--timeout 1s")
+    expect second.exit_code == 1
+    expect second.stderr.ends_with("till: line 6: the day closed with differences\n")
+    expect second.stdout.trim() == """
+      sale 1-2: 6.00 due
+      1-2-1 dan 6.00: declined
+      sale 1-2: 6.00 due
+      1-2-2 dan 6.00: approved
+      1-2-2 dan 6.00: confirmed
+      --------------------------------
+      RECEIPT 1-2
+      dan                         6.00
+      TOTAL                       6.00
+      --------------------------------
+      {report}
+      1-2-1 hold of 4.00: in doubt, will reverse it again
+      {report}
+      1-2-1 hold of 4.00: in doubt, will reverse it again
+      {report}
+      1-2-1 hold of 4.00: reversed
+      day 1 closed
+      totals for day 2
+        till: 0.00 in 0 payments
+        processor: 0.00 in 0 payments
+      0 differences
+      day 2 closed
+      """
+  })
+}
+
 // Approves any card, and acknowledges any advice, but says that the first payment is still held.
 fn respond_with_a_hold(call: Call) -> Text? {
   reply_line(call.trace, match call.request {

@@ -88,6 +88,7 @@ fn Day.take_advice(edit self, reference: Reference, advice: Advice) -> Response 
   edit payment = @payments.get(reference) else return :at_once(:acknowledged)
   match advice {
     :confirm => if payment.standing is :held { payment.standing = :taken }
+    :reverse if payment.standing is :taken => {}
     :reverse if payment.reversals_to_ignore > 0 => {
       payment.reversals_to_ignore -= 1
       return :silence

@@ -28,6 +28,15 @@ test "a stubborn card's hold outlasts three reversals" {
   expect accounts.days[1].payments[first].standing == :released
 }
 
+test "a reversal of money that was taken is acknowledged at once, and changes nothing" {
+  card: Card = each("ann", "stubborn")
+  var accounts = Accounts()
+  _ = accounts.handle(:authorize(first, card, 5))
+  _ = accounts.handle(:advise(first, :confirm))
+  expect accounts.handle(:advise(first, :reverse)) == :at_once(:acknowledged)
+  expect accounts.handle(:statement(1)) == :at_once(:statement(Map.of_pairs([(first, :taken(5))])))
+}
+
 // Every start replays these, while the till's first card waits. If each statement went through the
 // earlier days too, this would run out of time.
 test "a long history of closed days is quick to replay" {
