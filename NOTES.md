@@ -1,14 +1,7 @@
 # Notes
 
 ## Open questions
-- Should a difference from the processor's totals keep the day open? SPEC.md only says to list it,
-  and the till has no way to mend one, so the day closes.
-- Should a restart let the cashier finish a bill that was partly paid? The customers may have left,
-  so it's canceled, and each card that may have been charged is reversed.
-- Should the till replace a processor that hangs? It only replaces one that quits, garbles a reply
-  or lets its pipe fill, so until then, or a restart, no card is approved and the day can't close.
-- May closed days be trimmed from the journals? All are kept, and the stand-in replays its own while
-  the first call waits. That takes about 0.15 s of the timeout for each year of 1,000 sales a day.
+None.
 
 ## What must always hold
 1. The processor never hears of a payment that the till could forget: a request is on disk before
@@ -38,6 +31,8 @@
   between, the till tries them in turn every 5 seconds. They don't stop new sales.
 - A refused line changes no bill, and the lines after it still run. Only one whose first word is
   `sale` pauses the open bill. A pause doesn't hold up reversals, and isn't in the journal.
+- A restart cancels a partly paid bill, and doesn't let the cashier finish it.
+- A day with differences closes, except as in rule 11.
 - The day stays open if the processor doesn't send its totals.
 - Money that the processor still holds unconfirmed is listed as a difference, and isn't in its total.
 - The till "has nothing" for a payment that it saved as declined or reversed, too. Only a close looks
@@ -49,6 +44,8 @@
   dashes, so that a real card number is refused.
 - One till runs in a folder at a time. It stops at once if it can't save or print, and a signal such
   as Ctrl-C counts as a power cut.
+- A processor that hangs isn't replaced. One that quits, garbles a reply or lets its pipe fill is.
+- Closed days aren't trimmed from the journals.
 - A torn last record of a journal is dropped, and earlier damage stops the till from starting. A
   journal that has lost its end is taken as it is, and a missing one starts again at day 1.
 - If `journal` can't print, it exits with 141 for a closed pipe, and otherwise with 101.

@@ -80,6 +80,11 @@ The stand-in approves every card but these:
 ## Limits
 - The till can't know whether a hold that it has forgotten had paid a bill. A close reverses it
   anyway, so after you restore an old journal, a customer may have a receipt and not be charged.
+- A processor that hangs isn't replaced, so no card is approved and the day can't close. Restart the
+  till.
+- Closed days are never trimmed, so the journals only grow, and each start replays them. The
+  stand-in does that while the first call waits, which takes about 0.15 s of the timeout for each
+  year of 1,000 sales a day. Raise `--timeout` if that gets close.
 
 ## What's proved
 The rules on the whole program are at the end of src/main.stet. `stet prove --list-claims` has all.
