@@ -17,8 +17,8 @@ None.
    processor said that about that very payment.
 9. A restart begins with exactly the book that the last run had saved.
 10. After a refused `sale`, no card is asked to pay the open bill until the cashier resumes it.
-11. The day never closes while a hold that its report lists, and that the till has nothing for, lacks
-    an acknowledged reversal.
+11. The day never closes while a hold that its report lists, and that the till has nothing for,
+    lacks an acknowledged reversal.
 12. A reversal never gives back money that was taken.
 
 ## Other rules
@@ -35,8 +35,8 @@ None.
 - A day with differences closes, except as in rule 11.
 - The day stays open if the processor doesn't send its totals.
 - Money that the processor still holds unconfirmed is listed as a difference, and isn't in its total.
-- The till "has nothing" for a payment that it saved as declined or reversed, too. Only a close looks
-  for holds on such payments, and the till's journal gains no lines for them.
+- The till "has nothing" for a payment that it saved as declined or reversed, too. Only a close
+  looks for holds on such payments, and the till's journal gains no lines for them.
 - A reversal that names money already taken is acknowledged at once, even for a `stubborn` card. The
   till shows it as reversed, and the close lists the money.
 - Days are numbered from 1, and end only with `close`, whatever the clock says.

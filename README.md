@@ -149,5 +149,7 @@ These are only tested:
   `journal` and the exit codes.
 
 The tests compare receipts with charges, and the requests that the processor heard with those that
-the till saved, under simulated kills, power cuts and disk faults. They also try a processor whose
-replies are wrong, misnumbered or garbled. The scripts use real kills, locks and a damaged journal.
+the till saved, under simulated kills, power cuts and disk faults. They check that no reversal
+was heard for a card that paid. They also try a processor whose replies are wrong, misnumbered or
+garbled, journals restored from backups, and input that's cut off at each byte. The scripts use real
+kills, locks and a damaged journal.
