@@ -11,7 +11,7 @@ None.
 4. A paid bill is charged exactly its total, and none of that is ever reversed, unless the journal
    has lost it.
 5. Every paid bill gets a receipt, no other bill does, and any second receipt is marked as a copy.
-6. The day doesn't close while a sale is in doubt.
+6. The day doesn't close while a sale or a refund is in doubt.
 7. Closing the day lists every payment on which the till and the processor disagree, and no other.
 8. The journal only says that a payment was approved, declined, confirmed or reversed if the
    processor said that about that very payment.
@@ -19,14 +19,25 @@ None.
 10. After a refused `sale`, no card is asked to pay the open bill until the cashier resumes it.
 11. The day never closes while a hold that its report lists, and that the till has nothing for,
     lacks an acknowledged reversal.
-12. A reversal never gives back money that was taken.
+12. A reversal never gives back money that was taken, and never undoes a confirmed refund.
+13. A refund goes only to a card that paid that sale, and no payment is ever refunded more than it
+    paid, across restarts, closes and restored backups of the till.
+14. A refund is given in full, with its receipt, or every part that may have been approved is
+    reversed until that's acknowledged. Rules 1, 5, 7, 8 and 11 hold of refunds and their parts too.
+15. A refused `refund` line saves nothing, sends nothing and pauses nothing.
 
 ## Other rules
 - One bill is open at a time, and it's abandoned if the input ends.
 - A card that's declined or unanswered leaves the bill open for another. A late approval is ignored.
 - A reply that's garbled or of the wrong kind counts as no answer.
 - A sale is final once its last approval is saved. It gets its receipt even if the confirmation goes
-  unacknowledged, and there are no refunds.
+  unacknowledged.
+- In a `refund` line, a lone word after SALE is a NAME if it begins with a letter, and otherwise an
+  AMOUNT. A SALE that can't be a sale's number, such as `1`, `1-0` or `1-1-1`, is malformed.
+- With NAME, `only 5.00 is left to refund` counts just that card's payments.
+- What's left to refund goes by the till's own journal. A till that has forgotten a refund may ask
+  for too much, which the stand-in declines. A smaller AMOUNT can still be refunded.
+- A sale that the till's journal has lost can't be refunded.
 - Unacknowledged reversals and confirmations are all sent again at each start and each close. In
   between, the till tries them in turn every 5 seconds. They don't stop new sales.
 - A refused line changes no bill, and the lines after it still run. Only one whose first word is
