@@ -1,6 +1,6 @@
 // Compares the till's day with the processor's.
 import ./book { Book }
-import ./money { Amount }
+import ./money { Amount, SignedAmount }
 import ./protocol { Charge, Reference, Statement }
 import ./sale { Part }
 
@@ -15,6 +15,10 @@ spec fn cents_confirmed(part: Part) -> Int {
 
 spec fn cents_taken(statement: Statement) -> Int {
   statement.values().sum(charge => if charge is :taken(amount) { amount.units } else { 0 })
+}
+
+spec fn cents_refunded(statement: Statement) -> Int {
+  statement.values().sum(charge => if charge is :refunded(amount) { amount.units } else { 0 })
 }
 
 // Returns the statement that the processor should have.
@@ -82,7 +86,7 @@ pub fn differences(ours: Statement, theirs: Statement) -> Set<Reference> {
 }
 
 // Returns the holds that the till has nothing for, in the order in which the report lists them.
-pub fn forgotten_holds(ours: Statement, theirs: Statement) -> Map<Reference, Amount> {
+pub fn forgotten_holds(ours: Statement, theirs: Statement) -> Map<Reference, SignedAmount> {
   claim every reference: Reference {
     if not ours.has(reference) and theirs.get(reference) is some(:held(amount)) {
       result.get(reference) == amount
@@ -91,7 +95,7 @@ pub fn forgotten_holds(ours: Statement, theirs: Statement) -> Map<Reference, Amo
     }
   }
 
-  var holds = Map<Reference, Amount>()
+  var holds = Map<Reference, SignedAmount>()
   for reference, charge in theirs {
     if charge is :held(amount) and not ours.has(reference) { holds[reference] = amount }
   }
@@ -128,27 +132,69 @@ fn difference_line(reference: Reference, ours: Statement, theirs: Statement) -> 
   "  {reference}: till {till}, processor {processor}\n"
 }
 
-// Counts only the money that was taken. A day's sum may be too large for a Money.
-fn totals(statement: Statement) -> Text {
-  spec total = cents_taken(statement)
-  spec payments = statement.values().count(charge => charge is :taken(_))
-  claim result
-    == signed_decimal(total / 100)
-      + ".{(total % 100).zero_pad(2)} in {payments.with_noun("payment")}"
+// A day's sum may be too large for a Money.
+data Tally { count: Int = 0, cents: i128 = 0 }
 
-  var count = 0, cents: i128 = 0
+fn Tally.add(edit self, amount: Amount) {
+  @count += 1
+  @cents += amount.units
+}
+
+// Returns the money that was taken, and the money that was refunded.
+fn tallies(statement: Statement) -> (Tally, Tally) {
+  claim result.0.cents == cents_taken(statement)
+  claim result.0.count == statement.values().count(charge => charge is :taken(_))
+  claim result.1.cents == cents_refunded(statement)
+  claim result.1.count == statement.values().count(charge => charge is :refunded(_))
+
+  var taken = Tally {}, refunded = Tally {}
   for _, charge in statement {
-    :taken(amount) = charge else continue
-    count += 1
-    cents += amount.units
+    match charge {
+      :taken(amount) => taken.add(amount)
+      :refunded(amount) => refunded.add(amount)
+      :held(_) => {}
+    }
   }
 
-  "{cents / 100}.{Int(cents % 100).zero_pad(2)} in {count.with_noun("payment", "payments")}"
+  (taken, refunded)
+}
+
+fn totals(statement: Statement) -> Text {
+  spec gross = cents_taken(statement)
+  spec returned = cents_refunded(statement)
+  spec payments = statement.values().count(charge => charge is :taken(_))
+  spec refunds = statement.values().count(charge => charge is :refunded(_))
+  spec takings = spelled(gross) + " in {payments.with_noun("payment")}"
+  spec less = ", less " + spelled(returned) + " in {refunds.with_noun("refund")}"
+  claim if refunds == 0 { result == takings }
+  claim if refunds > 0 {
+    result == takings + less + ", net " + spelled(gross - returned)
+  }
+
+  (taken, refunded) = tallies(statement)
+  text = "{figure(taken.cents)} in {taken.count.with_noun("payment")}"
+  if refunded.count == 0 { return text }
+  net = figure(taken.cents - refunded.cents)
+  "{text}, less {figure(refunded.cents)} in {refunded.count.with_noun("refund")}, net {net}"
+}
+
+spec fn spelled(cents: Int) -> [u8] {
+  size = max(cents, -cents)
+  digits = signed_decimal(size / 100) + ".{(size % 100).zero_pad(2)}"
+  if cents < 0 { "-" + digits } else { digits }
+}
+
+fn figure(cents: i128) -> Text {
+  claim result == spelled(cents)
+
+  (sign, size) = if cents < 0 { ("-", -cents) } else { ("", cents) }
+  "{sign}{size / 100}.{Int(size % 100).zero_pad(2)}"
 }
 
 fn describe(charge: Charge?) -> Text {
   match charge {
     :taken(amount) => "took {amount}"
+    :refunded(amount) => "refunded {amount}"
     :held(amount) => "holds {amount} unconfirmed"
     none => "has nothing"
   }

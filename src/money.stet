@@ -5,6 +5,9 @@ pub type Money = Decimal(2)
 // What a bill or a payment can be for.
 pub type Amount = Money where it > 0
 
+// An amount that has a minus sign if it's a refund's.
+pub type SignedAmount = Money where it != 0
+
 // Reads an amount such as "12" or "12.50".
 pub fn read_amount(text: Str) -> Amount? {
   if not text.bytes.all(byte => byte.is_digit() or byte == '.') { return none }

@@ -1,7 +1,7 @@
 // What the till and the processor say to each other. Each message is one line of JSON.
 import bytes { Bytes }
 import json { Json }
-import ./money { Amount }
+import ./money { Amount, SignedAmount }
 import ./sale { Advice, Card }
 
 // Names one card's payment for good. Days count from 1. `sale` and `part` are positions, and are
@@ -46,9 +46,9 @@ pub Request is Bytes { is_saved = true }
 
 pub type Answer = approved | declined | acknowledged | statement(Statement)
 
-// Each payment of a day that a card has been charged for, or still may be.
+// Each payment and refund part of a day that has gone through, or still may.
 pub type Statement = Map<Reference, Charge>
-pub type Charge = held(Amount) | taken(Amount)
+pub type Charge = held(SignedAmount) | taken(Amount) | refunded(Amount)
 
 // A reply has its call's trace number, so a late one isn't taken for the answer to another call.
 pub data Call { trace: Int, request: Request }

@@ -3,7 +3,7 @@ import error
 import io
 import ./closing
 import ./link { Link }
-import ./money { Amount }
+import ./money { Amount, SignedAmount }
 import ./protocol { Answer, Reference, Request }
 import ./receipt
 import ./rules {
@@ -318,7 +318,7 @@ fn Till.advise(edit self, reference: Reference, advice: Advice) -> Bool {
 
 // Sends one reversal for each hold, and fails unless all are acknowledged. Nothing is saved, since
 // the next close finds any that are left in the processor's statement.
-fn Till.reverse_holds(edit self, holds: Map<Reference, Amount>) {
+fn Till.reverse_holds(edit self, holds: Map<Reference, SignedAmount>) {
   proved require every reference, _ in holds { @saved.book.has_nothing_for(reference) }
   claim identical(@saved.book, old @saved.book) and SavedBook.record never called
   claim if succeeds {
