@@ -27,6 +27,7 @@ fn wiretap() -> u8 {
     request = bytes.try_decode<Request>(record) else return false
     match request {
       :authorize(reference, card, amount) => Console.print("requested  {reference} {card} {amount}")
+      :refund(reference, draw) => Console.print("requested  {reference} {draw.card} -{draw.amount}")
       :advise(reference, :reverse) => Console.print("reversal {reference}")
       :advise(_, :confirm) | :statement(_) => {}
     }
@@ -697,7 +698,7 @@ test "sales go on under forgotten numbers, until a close has reversed every hold
 // Approves any card, and acknowledges any advice, but says that the first payment is still held.
 fn respond_with_a_hold(call: Call) -> Text? {
   reply_line(call.trace, match call.request {
-    :authorize(_, _, _) => :approved
+    :authorize(_, _, _) | :refund(_, _) => :approved
     :advise(_, _) => :acknowledged
     :statement(_) => :statement(Map.of_pairs([(first_payment, :held(5))]))
   })

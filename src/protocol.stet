@@ -37,10 +37,14 @@ test "a reference reads back" (reference: Reference) {
 
 expect Reference.read("1-0-1") is none
 
+// One part of a refund: an amount to give back to the card that made a payment.
+pub data Draw { payment: Reference, card: Card, amount: Amount }
+
 pub type Request =
   | authorize(Reference, Card, Amount)  // This is never sent twice.
   | advise(Reference, Advice)
   | statement(day: Size)
+  | refund(Reference, Draw)  // This is never sent twice either.
 
 pub Request is Bytes { is_saved = true }
 

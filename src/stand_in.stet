@@ -1,16 +1,25 @@
 // The stand-in processor's accounts. A few card names make it misbehave, as README.md lists.
-import ./money { Amount }
-import ./protocol { Answer, Reference, Request, Statement }
-import ./sale { Advice, Card }
+import ./money { Amount, Money }
+import ./protocol { Answer, Charge, Draw, Reference, Request, Statement }
+import ./sale { Advice }
 
 const stubborn_reversals = 3
 
 type Standing = held | taken | released
 
-data Payment { amount: Amount, standing: Standing, reversals_to_ignore: Size = 0 }
+// A card's payment, or a part of a refund.
+data Payment {
+  amount: Amount,
+  drawn_on: Reference?,  // For a refund, the payment that it gives back.
+  standing: Standing,
+  reversals_to_ignore: Size = 0,
+}
+
+// For each payment, the total of its held and confirmed refunds.
+type Refunded = Map<Reference, Money>
 
 // Each day is kept apart, so that a request's work doesn't grow with the days before it.
-pub type Accounts { days: Map<Size, Day> }
+pub type Accounts { days: Map<Size, Day>, refunded: Refunded }
   claim every number, day in @days {
     every reference, _ in day.payments { reference.day == number }
   }
@@ -23,58 +32,86 @@ type Day {
 
 pub type Response = at_once(Answer) | late(Answer) | silence
 
-pub fn Accounts.new() -> Accounts { Accounts { days: Map() } }
+pub fn Accounts.new() -> Accounts { Accounts { days: Map(), refunded: Map() } }
 
-spec fn Accounts.amount_taken(self, reference: Reference) -> Amount? {
-  payment = try (try @days.get(reference.day)).payments.get(reference)
-  if payment.standing is :taken { payment.amount } else { none }
+fn Payment.charge(self) -> Charge? {
+  is_refund = @drawn_on is not none
+  match @standing {
+    :held => if is_refund { :held(-@amount) } else { :held(@amount) }
+    :taken => if is_refund { :refunded(@amount) } else { :taken(@amount) }
+    :released => none
+  }
+}
+
+fn Accounts.charge(self, reference: Reference) -> Charge? {
+  (try (try @days.get(reference.day)).payments.get(reference)).charge()
+}
+
+fn Accounts.left_to_refund(self, payment: Reference) -> Money {
+  some(:taken(amount)) = @charge(payment) else return 0
+  amount - (@refunded.get(payment) else 0)
 }
 
 // The accounts depend only on the requests so far, so replaying those rebuilds them.
 pub fn Accounts.handle(edit self, request: Request) -> Response {
-  // No request gives back money that was taken.
+  // No request gives back money that was taken, other than as a refund, or undoes a confirmed
+  // refund.
   claim every reference: Reference {
-    if (old self).amount_taken(reference) is some(amount) { @amount_taken(reference) == amount }
+    was = (old self).charge(reference)
+    if was is some(:taken(_) | :refunded(_)) { @charge(reference) == was }
   }
 
-  edit day = @days.get_or_insert(day_of(request), Day {})
   match request {
-    :authorize(reference, card, amount) => day.authorize(reference, card, amount)
-    :advise(reference, advice) => day.take_advice(reference, advice)
-    :statement(_) => :at_once(:statement(day.statement()))
+    :authorize(reference, card, amount) => {
+      edit day = @days.get_or_insert(reference.day, Day {})
+      day.screen(reference, card) else day.hold(reference, card, amount, none)
+    }
+    :refund(reference, draw) => @refund(reference, draw)
+    :advise(reference, advice) =>
+      @days.get_or_insert(reference.day, Day {}).take_advice(reference, advice, edit @refunded)
+    :statement(day) => :at_once(:statement(@days.get(day)?.statement() else Map()))
   }
 }
 
-fn day_of(request: Request) -> Size {
-  match request {
-    :authorize(reference, _, _) | :advise(reference, _) => reference.day
-    :statement(day) => day
-  }
+fn Accounts.refund(edit self, reference: Reference, draw: Draw) -> Response {
+  namesake = draw.card.strip_prefix("refund-") else ""
+  left = @left_to_refund(draw.payment)
+  edit day = @days.get_or_insert(reference.day, Day {})
+  if day.screen(reference, namesake) is some(response) { return response }
+  if draw.amount > left { return :at_once(:declined) }
+
+  @refunded.get_or_insert(draw.payment, 0) += draw.amount
+  day.hold(reference, namesake, draw.amount, draw.payment)
 }
 
 fn Day.statement(self) -> Statement {
   var statement: Statement = Map()
-  for reference, payment in @payments {
-    match payment.standing {
-      :held => statement[reference] = :held(payment.amount)
-      :taken => statement[reference] = :taken(payment.amount)
-      :released => {}
-    }
-  }
+  for reference, payment in @payments { statement[reference] = payment.charge() else continue }
 
   statement
 }
 
-fn Day.authorize(edit self, reference: Reference, card: Card, amount: Amount) -> Response {
+// Returns the response to a request that gets no further, or none if it may be approved.
+fn Day.screen(edit self, reference: Reference, card: Str) -> Response? {
   if card == "lost" { return :silence }
 
   // If a reversal has overtaken its request, nobody would ever release this hold.
   is_used = @used.has(reference)
   @used.add(reference)
-  if is_used or card == "declined" { return :at_once(:declined) }
+  if is_used or card == "declined" { :at_once(:declined) } else { none }
+}
+
+fn Day.hold(
+  edit self,
+  reference: Reference,
+  card: Str,
+  amount: Amount,
+  drawn_on: Reference?,
+) -> Response {
+  proved require @used.has(reference)
 
   reversals_to_ignore = if card == "stubborn" { stubborn_reversals } else { 0 }
-  @payments[reference] = Payment { amount, standing: :held, reversals_to_ignore }
+  @payments[reference] = Payment { amount, drawn_on, standing: :held, reversals_to_ignore }
   match card {
     "silent" | "stubborn" => :silence
     "late" => :late(:approved)
@@ -83,17 +120,25 @@ fn Day.authorize(edit self, reference: Reference, card: Card, amount: Amount) ->
 }
 
 // An advice is acknowledged even if it's a repeat, or there's nothing to act on.
-fn Day.take_advice(edit self, reference: Reference, advice: Advice) -> Response {
+fn Day.take_advice(
+  edit self,
+  reference: Reference,
+  advice: Advice,
+  edit refunded: Refunded,
+) -> Response {
   @used.add(reference)
   edit payment = @payments.get(reference) else return :at_once(:acknowledged)
   match advice {
     :confirm => if payment.standing is :held { payment.standing = :taken }
-    :reverse if payment.standing is :taken => {}
+    :reverse if payment.standing is not :held => {}
     :reverse if payment.reversals_to_ignore > 0 => {
       payment.reversals_to_ignore -= 1
       return :silence
     }
-    :reverse => payment.standing = :released
+    :reverse => {
+      payment.standing = :released
+      if payment.drawn_on is some(source) { refunded[source] -= payment.amount }
+    }
   }
 
   :at_once(:acknowledged)

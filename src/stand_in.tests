@@ -1,3 +1,5 @@
+import ./sale { Card }
+
 const first = Reference { day: 1, sale: 0, part: 0 }
 
 test "a hold is taken or released, and repeating the advice changes nothing" {
@@ -60,4 +62,81 @@ test "a long history of reversals is quick to replay, whatever the card" {
     while accounts.handle(:advise(reference, :reverse)) is :silence {}
     expect accounts.handle(:statement(day)) == :at_once(:statement(Map()))
   }
+}
+
+// Returns accounts in which the first payment took 5.00.
+fn paid_by(card: Card) -> Accounts {
+  var accounts = Accounts()
+  expect accounts.handle(:authorize(first, card, 5)) == :at_once(:approved)
+  expect accounts.handle(:advise(first, :confirm)) == :at_once(:acknowledged)
+  accounts
+}
+
+fn later(sale: Size) -> Reference { Reference { day: 2, sale, part: 0 } }
+
+fn refund_of_first(sale: Size, amount: Amount, card: Card = "ann") -> Request {
+  :refund(later(sale), Draw { payment: first, card, amount })
+}
+
+test "held and confirmed refunds count against a payment, and reversed ones don't" {
+  var accounts = paid_by("ann")
+  expect accounts.handle(refund_of_first(0, 2)) == :at_once(:approved)
+  _ = accounts.handle(:advise(later(0), :confirm))
+  expect accounts.handle(refund_of_first(1, 3)) == :at_once(:approved)
+  expect accounts.handle(refund_of_first(2, 0.01)) == :at_once(:declined)
+
+  for sale in [0, 1, 1, 2] {
+    expect accounts.handle(:advise(later(sale), :reverse)) == :at_once(:acknowledged)
+  }
+
+  _ = accounts.handle(:advise(later(1), :confirm))
+  expect accounts.handle(refund_of_first(3, 3.01)) == :at_once(:declined)
+  expect accounts.handle(refund_of_first(4, 3)) == :at_once(:approved)
+  expect accounts.days[1].statement().values() == [:taken(5)]
+  expect accounts.days[2].statement()
+    == Map.of_pairs([(later(0), :refunded(2)), (later(4), :held(-3))])
+}
+
+test "a refund is declined if its number has been seen" {
+  seen: Request = each(
+    refund_of_first(0, 1),
+    refund_of_first(0, 9),
+    :authorize(later(0), "bob", 1),
+    :advise(later(0), :reverse),
+  )
+  var accounts = paid_by("ann")
+  _ = accounts.handle(seen)
+  expect accounts.handle(refund_of_first(0, 1)) == :at_once(:declined)
+}
+
+test "only money that was taken can be refunded" {
+  var accounts = Accounts()
+  expect accounts.handle(refund_of_first(0, 1)) == :at_once(:declined)
+  _ = accounts.handle(:authorize(first, "ann", 5))
+  expect accounts.handle(refund_of_first(1, 1)) == :at_once(:declined)
+  _ = accounts.handle(:advise(first, :reverse))
+  expect accounts.handle(refund_of_first(2, 1)) == :at_once(:declined)
+}
+
+test "a refund can't be refunded" {
+  var accounts = paid_by("ann")
+  _ = accounts.handle(refund_of_first(0, 5))
+  _ = accounts.handle(:advise(later(0), :confirm))
+  expect accounts.handle(:refund(later(1), Draw { payment: later(0), card: "ann", amount: 5 }))
+    == :at_once(:declined)
+}
+
+test "a refund- card pays normally, and is refunded as its namesake pays" {
+  namesake: Card = each("declined", "lost", "silent", "late", "stubborn")
+  card: Card = "refund-{namesake}"
+  var refunding = paid_by(card), paying = Accounts()
+  expect refunding.handle(refund_of_first(0, 5, card))
+    == paying.handle(:authorize(later(0), namesake, 5))
+  for _ in 0..4 {
+    expect (refunding.charge(later(0)) is none) == (paying.charge(later(0)) is none)
+    expect refunding.handle(:advise(later(0), :reverse))
+      == paying.handle(:advise(later(0), :reverse))
+  }
+
+  expect refunding.left_to_refund(first) == 5
 }
