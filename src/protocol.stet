@@ -18,7 +18,7 @@ pub Reference is Shown {
   fn text(self) -> Text { "{@day}-{@sale + 1}-{@part + 1}" }
 }
 
-fn read_position(text: Str) -> Size? { Size.of(i128(try text.parse_digits(10)) - 1) }
+pub fn read_position(text: Str) -> Size? { Size.of(i128(try text.parse_digits(10)) - 1) }
 
 pub Reference is FromText {
   fn read(text: Str) -> Reference? {

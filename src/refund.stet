@@ -1,0 +1,92 @@
+// Works out which of a sale's payments a refund draws on.
+import ./money { Amount, Money }
+import ./protocol { Draw, Reference, read_position }
+import ./sale { Card, Part }
+
+// Names a sale or a refund for good. It's shown as a Reference is, as in "1-3".
+pub data SaleId { day: Size, sale: Size }
+
+pub SaleId is Shown {
+  fn text(self) -> Text { "{@day}-{@sale + 1}" }
+}
+
+pub fn SaleId.read(text: Str) -> SaleId? {
+  [day, sale] = text.split('-').list() else return none
+  SaleId { day: try Size.of(try day.parse_digits(10)), sale: try read_position(sale) }
+}
+
+// What the cashier asked for. With no card, any card's payments count. With no amount, it's all
+// that's left of them.
+pub data Terms { of: SaleId, card: Card? = none, amount: Amount? = none }
+
+// Each draw becomes one part, in this order.
+pub data Refund { of: SaleId, draws: List<Draw> }
+
+pub type Denial = no_such_sale | card_did_not_pay | too_little_left(Money)
+
+pub Denial is Shown {
+  fn text(self) -> LogLine {
+    match self {
+      :no_such_sale => "no such paid sale"
+      :card_did_not_pay => "that card didn't pay this sale"
+      :too_little_left(left) => "only {left} is left to refund"
+    }
+  }
+}
+
+// How much has been drawn on each payment, by refunds that weren't canceled.
+pub type Drawn { totals: Map<Reference, Money> }
+
+pub fn Drawn.new() -> Drawn { Drawn { totals: Map() } }
+
+pub fn Drawn.on(self, payment: Reference) -> Money { @totals.get(payment) else 0 }
+
+pub fn Drawn.add(edit self, draws: [Draw]) {
+  for draw in draws { @totals.get_or_insert(draw.payment, 0) += draw.amount }
+}
+
+pub fn Drawn.remove(edit self, draws: [Draw]) {
+  for draw in draws { @totals[draw.payment] -= draw.amount }
+}
+
+// `parts` are those of the paid sale that the terms name.
+pub fn plan(terms: Terms, parts: [Part], drawn: Drawn) -> List<Draw> {
+  if terms.card is some(card) and not parts.any(part => part.pays() and part.card == card) {
+    fail Denial.card_did_not_pay
+  }
+
+  balances = balances_of(terms, parts, drawn)
+  left = total_of(balances)
+  wanted: Money = terms.amount else left
+  if left == 0 or wanted > left { fail Denial.too_little_left(left) }
+  first_draws(balances, wanted)
+}
+
+pub fn total_of(draws: [Draw]) -> Money { Money.units(draws.sum(draw => draw.amount.units)) }
+
+// Returns all that's left of each payment that counts, latest first.
+fn balances_of(terms: Terms, parts: [Part], drawn: Drawn) -> List<Draw> {
+  var balances = List<Draw>()
+  for at, part in reverse parts {
+    payment = Reference { day: terms.of.day, sale: terms.of.sale, part: at }
+    left = part.amount - drawn.on(payment)
+    if part.pays() and (terms.card is none or terms.card == part.card) and left > 0 {
+      balances.push(Draw { payment, card: part.card, amount: left })
+    }
+  }
+
+  balances
+}
+
+// Draws on each balance in turn, until it has what's wanted.
+fn first_draws(balances: [Draw], wanted: Money) -> List<Draw> {
+  var draws = List<Draw>(), rest = wanted
+  for balance in balances {
+    if rest == 0 { break }
+    amount = min(rest, balance.amount)
+    draws.push(Draw { ..balance, amount })
+    rest -= amount
+  }
+
+  draws
+}
