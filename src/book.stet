@@ -1,10 +1,15 @@
-// The till's record of the day. It's rebuilt at each start from the events in the journal.
+// The till's record of its sales. It's rebuilt at each start from the events in the journal.
 import bytes { Bytes }
 import ./money { Amount }
 import ./protocol { Reference, rank_of }
-import ./sale { Advice, Part, Refusal, Sale, Step }
+import ./refund { Denial, Drawn, Refund, SaleId, Terms, plan, total_of }
+import ./sale { Advice, Kind, Part, Refusal, Sale, Step }
 
-pub type Event = began(total: Amount) | stepped(sale: Size, step: Step) | closed
+pub type Event =
+  | began(total: Amount)
+  | stepped(sale: Size, step: Step)
+  | closed
+  | began_refund(Terms)
 
 pub Event is Bytes { is_saved = true }
 
@@ -24,6 +29,7 @@ pub type Stage =
 
 pub table stage_of(event: Event) -> Stage {
   :began(_)                     => :began
+  :began_refund(_)              => :began
   :stepped(_, :requested(_, _)) => :requested
   :stepped(_, :approved(_))     => :approved
   :stepped(_, :declined(_))     => :declined
@@ -36,15 +42,25 @@ pub table stage_of(event: Event) -> Stage {
   :closed                       => :closed
 }
 
-pub data Unfinished { name: Text, is_open: Bool }
+pub data Unfinished { kind: Kind, name: Text, is_open: Bool }
 
 pub Unfinished is Shown {
   fn text(self) -> LogLine {
-    if @is_open { "sale {@name} is still open" } else { "sale {@name} is still in doubt" }
+    if @is_open { "{@kind} {@name} is still open" } else { "{@kind} {@name} is still in doubt" }
   }
 }
 
-pub type Book { pub readonly day: Size, pub readonly sales: List<Sale> }
+pub type Book {
+  pub readonly day: Size,
+  pub readonly sales: List<Sale>,  // Today's, with its refunds among them.
+  closed_days: List<List<Sale>> = [],
+
+  // These two save a search through the sales for each refund.
+  drawn: Drawn = Drawn(),
+  latest_refunds: Map<SaleId, Size> = Map(),  // Where each sale's latest refund of today is.
+}
+  claim @day == @closed_days.size + 1
+
   // Only the latest sale can be taking cards.
   claim every at, sale in @sales {
     if sale.stage is :open { at == @sales.size - 1 }
@@ -102,6 +118,8 @@ pub fn Book.apply(edit self, event: Event) {
   claim if succeeds {
     match event {
       :began(total) => @day == old @day and @sales == old @sales + [Sale(total)]
+      :began_refund(terms) =>
+        @day == old @day and @sales == old @sales + [(old self).refund_for(terms)]
       :stepped(at, step) => (old @sales)[at].after(step) == @sales[at]
       :closed => @day == old @day + 1 and @sales.is_empty()
     }
@@ -143,14 +161,22 @@ pub fn Book.apply(edit self, event: Event) {
       if @open_sale() is some(at) { fail @unfinished(at) }
       @sales.push(Sale(total))
     }
+    :began_refund(terms) => {
+      sale = @refund_for(terms)
+      @drawn.add(sale.draws())
+      @latest_refunds[terms.of] = @sales.size
+      @sales.push(sale)
+    }
     :stepped(at, step) => {
       if at >= @sales.size { fail Refusal.out_of_order }
       @sales[at].apply(step)
+      if step is :abandoned { @drawn.remove(@sales[at].draws()) }
     }
     :closed => {
       @check_finished()
       @day += 1
-      @sales.clear()
+      @closed_days.push(replace(edit @sales, []))
+      @latest_refunds.clear()
     }
   }
 }
@@ -160,6 +186,28 @@ pub fn Book.after(self, event: Event) -> Book? {
   var book = self
   book.apply(event) catch _ { return none }
   book
+}
+
+// Finds a sale or a refund, of today or of a closed day.
+fn Book.sale(self, id: SaleId) -> read Sale? {
+  if id.day == @day { return @sales.get(id.sale) }
+  (try @closed_days.get(id.day - 1)).get(id.sale)
+}
+
+// Returns the refund that these terms would begin, or fails with the first reason to refuse it.
+fn Book.refund_for(self, terms: Terms) -> Sale {
+  if @open_sale() is some(at) { fail @unfinished(at) }
+  sale = @sale(terms.of) else fail Denial.no_such_sale
+  if not sale.stage.is_paid or sale.kind() is :refund { fail Denial.no_such_sale }
+  if sale.is_in_doubt() {
+    fail Unfinished { kind: :sale, name: "{terms.of}", is_open: false }
+  }
+
+  // An earlier refund can't be in doubt, or the latest would have been refused.
+  if @latest_refunds.get(terms.of) is some(at) and @sales[at].is_in_doubt() { fail @unfinished(at) }
+
+  draws = plan(terms, sale.parts, @drawn)
+  Sale(total_of(draws), Refund { of: terms.of, draws })
 }
 
 pub fn Book.open_sale(self) -> Size? {
@@ -176,18 +224,21 @@ pub fn Book.check_finished(self) {
 }
 
 fn Book.unfinished(self, at: Size) -> Unfinished {
-  Unfinished { name: @sale_name(at), is_open: @sales[at].stage is :open }
+  Unfinished { kind: @sales[at].kind(), name: @sale_name(at), is_open: @sales[at].stage is :open }
 }
 
 pub fn Book.sale_name(self, at: Size) -> Text { "{@day}-{at + 1}" }
+
+pub fn Book.title(self, at: Size) -> Text { "{@sales[at].kind()} {@sale_name(at)}" }
 
 pub fn Book.reference(self, sale: Size, part: Size) -> Reference {
   Reference { day: @day, sale, part }
 }
 
 pub fn Book.describe(self, reference: Reference) -> Text {
-  part = @sales[reference.sale].parts[reference.part]
-  "{reference} {part.card} {part.amount}"
+  sale = @sales[reference.sale]
+  part = sale.parts[reference.part]
+  "{reference} {part.card} {sale.signed(part.amount)}"
 }
 
 // Whether the processor has yet to acknowledge that this payment is to be taken, or given back.

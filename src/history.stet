@@ -11,12 +11,16 @@ pub fn print(folder: Path) {
 // `book` has already had the event applied.
 fn subject(book: Book, event: Event) -> Text {
   match event {
-    :began(total) => "sale {book.sale_name(book.sales.size - 1)} {total}"
+    :began(total) => "{book.title(book.sales.size - 1)} {total}"
+    :began_refund(terms) => {
+      at = book.sales.size - 1
+      "{book.title(at)} {book.sales[at].total} of sale {terms.of}"
+    }
     :stepped(at, step) => match step {
       :requested(_, _) => book.describe(book.reference(at, book.sales[at].parts.size - 1))
       :approved(part) | :declined(part) | :unanswered(part) | :confirmed(part) | :reversed(part) =>
         book.describe(book.reference(at, part))
-      :abandoned | :printing | :printed => "sale {book.sale_name(at)}"
+      :abandoned | :printing | :printed => book.title(at)
     }
     :closed => "day {book.day - 1}"
   }

@@ -1,10 +1,13 @@
 // Works out which of a sale's payments a refund draws on.
+import bytes { Bytes }
 import ./money { Amount, Money }
 import ./protocol { Draw, Reference, read_position }
 import ./sale { Card, Part }
 
 // Names a sale or a refund for good. It's shown as a Reference is, as in "1-3".
 pub data SaleId { day: Size, sale: Size }
+
+pub SaleId is Bytes
 
 pub SaleId is Shown {
   fn text(self) -> Text { "{@day}-{@sale + 1}" }

@@ -1,6 +1,9 @@
-// One bill, the cards that pay it, and the steps that take it from stage to stage.
+// One bill, the cards that pay it, and the steps that take it from stage to stage. A refund goes
+// through the same steps, so it's a Sale too, and is "paid" once all its parts are approved.
 import bytes { Bytes }
 import ./money { Amount, Money }
+import ./protocol { Draw }
+import ./refund { Refund }
 
 // The name of a made-up card. It begins with a letter, so that a real card's number is refused.
 pub type Card = Text where is_card_name(it)
@@ -70,6 +73,7 @@ pub type Sale {
   pub readonly due: Money,
   pub readonly parts: List<Part>,
   pub readonly stage: SaleStage,
+  pub readonly refund: Refund?,
 }
   // The cards never pay more than the bill, and it's paid just when they pay exactly its total.
   claim @due >= 0 and @due.units + @parts.sum(part => share(part)) == @total.units
@@ -92,7 +96,33 @@ pub type Sale {
     }
   }
 
-pub fn Sale.new(total: Amount) -> Sale { Sale { total, due: total, parts: [], stage: :open } }
+pub fn Sale.new(total: Amount, take refund: Refund? = none) -> Sale {
+  Sale { total, due: total, parts: [], stage: :open, refund }
+}
+
+pub type Kind = sale | refund
+
+pub fn Sale.kind(self) -> Kind {
+  if @refund is none { :sale } else { :refund }
+}
+
+// Returns one of this sale's amounts as it's shown.
+pub fn Sale.signed(self, amount: Amount) -> Money {
+  if @refund is none { amount } else { -amount }
+}
+
+pub fn Sale.draws(self) -> [Draw] {
+  if @refund is some(refund) { refund.draws } else { [] }
+}
+
+// Returns the part that a refund has to ask for next. There's none after one that wasn't approved.
+pub fn Sale.next_draw(self) -> Draw? {
+  if @stage is :open and @parts.last()?.stage is none | some(:approved) {
+    @draws().get(@parts.size)
+  } else {
+    none
+  }
+}
 
 fn Sale.has_part_in(self, at: Size, stage: PartStage) -> Bool {
   at < @parts.size and @parts[at].stage == stage
@@ -100,6 +130,8 @@ fn Sale.has_part_in(self, at: Size, stage: PartStage) -> Bool {
 
 fn Sale.is_ready_for(self, step: Step) -> Bool {
   match step {
+    :requested(card, amount) if @refund is not none =>
+      @next_draw() is some(draw) and draw.card == card and draw.amount == amount
     :requested(_, _) => @stage is :open and @parts.last()?.stage != :requested
     :approved(at) | :declined(at) | :unanswered(at) => @has_part_in(at, :requested)
     :confirmed(at) => @stage.is_paid and @has_part_in(at, :approved)

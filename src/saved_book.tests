@@ -1,6 +1,7 @@
 import error
 import random
 import system { FakeDisk }
+import ./refund { SaleId, Terms }
 import ./sale { Step }
 
 with Fs, Disk, FileInfo, FileControl = FakeDisk.new()
@@ -15,6 +16,11 @@ fn restarted(take saved: SavedBook) -> SavedBook {
 // Returns events of every kind for each sale and part, most of which the book would refuse.
 fn candidates(book: Book) -> List<Event> {
   var events: List<Event> = [:began(2), :closed]
+  for day in 1..=book.day {
+    of = SaleId { day, sale: 0 }
+    events += [:began_refund(Terms { of }), :began_refund(Terms { of, card: "ann", amount: 1 })]
+  }
+
   for at, sale in book.sales {
     var steps: List<Step> = [
       :requested("ann", 1),
@@ -41,7 +47,8 @@ fn candidates(book: Book) -> List<Event> {
 
 test "a restart after any event rebuilds the same book, without the events that were refused" {
   var saved = SavedBook.open("shop", none), rng = random.new(1), stages = Set<Stage>()
-  for _ in 0..100 {
+  var refunds = 0
+  for _ in 0..400 {
     book = copy saved.book
     for event in candidates(book).filter(event => book.after(event) is none) {
       expect saved.record(event) fails _
@@ -51,11 +58,12 @@ test "a restart after any event rebuilds the same book, without the events that 
     event = accepted[rng.below(accepted.size)]
     saved.record(event)
     stages.add(stage_of(event))
+    if event is :began_refund(_) { refunds += 1 }
     saved = restarted(saved)
     expect saved.book == book.after(event)
   }
 
-  expect stages.size == Stage.all.size
+  expect stages.size == Stage.all.size and refunds > 1
 }
 
 test "a record that spans several blocks of the disk is read back too" {
