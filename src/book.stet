@@ -1,7 +1,7 @@
 // The till's record of its sales. It's rebuilt at each start from the events in the journal.
 import bytes { Bytes }
 import ./money { Amount }
-import ./protocol { Reference, rank_of }
+import ./protocol { Reference, Request, rank_of }
 import ./refund { Denial, Drawn, Refund, SaleId, Terms, plan, total_of }
 import ./sale { Advice, Kind, Part, Refusal, Sale, Step }
 
@@ -233,6 +233,16 @@ pub fn Book.title(self, at: Size) -> Text { "{@sales[at].kind()} {@sale_name(at)
 
 pub fn Book.reference(self, sale: Size, part: Size) -> Reference {
   Reference { day: @day, sale, part }
+}
+
+// Returns the message that asks for a part's approval.
+pub fn Book.request_for(self, reference: Reference) -> Request {
+  sale = @sales[reference.sale]
+  part = sale.parts[reference.part]
+  match sale.kind() {
+    :sale => :authorize(reference, part.card, part.amount)
+    :refund => :refund(reference, sale.draws()[reference.part])
+  }
 }
 
 pub fn Book.describe(self, reference: Reference) -> Text {

@@ -3,6 +3,7 @@ import io
 import tasks
 import ./link { Link }
 import ./money { Amount }
+import ./refund { Denial, SaleId, Terms }
 import ./rules { has_lost_no_save, is_new, is_saved_first, uses_new_references }
 import ./sale { Card, Refusal }
 import ./book { Unfinished }
@@ -12,12 +13,19 @@ import ./till { Obstacle, Paused, Till }
 const retry_interval = 5s
 const byte_order_mark = "\u{feff}"
 
-type Order = sale(total: Amount) | card(Card, share: Amount?) | resume | abandon | close
+type Order =
+  | sale(total: Amount)
+  | card(Card, share: Amount?)
+  | resume
+  | abandon
+  | refund(Terms)
+  | close
 
 table Typo  | message: LogLine {
-  command   | "expected sale AMOUNT, card NAME [AMOUNT], resume, abandon or close"
+  command   | "expected sale AMOUNT, card NAME [AMOUNT], resume, abandon, refund SALE [NAME] [AMOUNT] or close"
   amount    | "expected an amount above zero, such as 12.50"
   card      | "expected a card's name: a letter, and then letters, digits or dashes"
+  sale      | "expected a sale's number, such as 1-2"
   cut_short | "the line has no newline, so it may be cut short"
 }
 
@@ -38,6 +46,13 @@ fn parse_order(line: Str) -> Order {
     ["card", name, share] => :card(parse_card(name), parse_amount(share))
     ["resume"] => :resume
     ["abandon"] => :abandon
+    ["refund", sale] => :refund(Terms { of: parse_sale(sale) })
+    ["refund", sale, name] if name[0].is_letter() =>
+      :refund(Terms { of: parse_sale(sale), card: parse_card(name) })
+    ["refund", sale, amount] =>
+      :refund(Terms { of: parse_sale(sale), amount: parse_amount(amount) })
+    ["refund", sale, name, amount] =>
+      :refund(Terms { of: parse_sale(sale), card: parse_card(name), amount: parse_amount(amount) })
     ["close"] => :close
     else => fail Typo.command
   }
@@ -45,6 +60,7 @@ fn parse_order(line: Str) -> Order {
 
 fn parse_amount(word: Str) -> Amount { money.read_amount(word) else fail Typo.amount }
 fn parse_card(word: Str) -> Card { Card.of(word) else fail Typo.card }
+fn parse_sale(word: Str) -> SaleId { SaleId.read(word) else fail Typo.sale }
 
 // Returns any complaint for the cashier. A failure has to stop the till.
 fn obey(edit till: Till, line: Str) -> LogLine? {
@@ -73,6 +89,7 @@ fn obey(edit till: Till, line: Str) -> LogLine? {
       :card(card, share) => till.take_card(card, share)
       :resume => till.resume()
       :abandon => till.abandon_sale()
+      :refund(terms) => till.refund(terms)
       :close => if not till.close_day() { return "the day closed with differences" }
     }
   } catch e {
@@ -81,7 +98,7 @@ fn obey(edit till: Till, line: Str) -> LogLine? {
     return match e {
       Typo(typo) => typo.message
       Obstacle(obstacle) => obstacle.message
-      Refusal(:more_than_due(_)) | Unfinished(_) | Paused(_) => "{e}"
+      Refusal(:more_than_due(_)) | Unfinished(_) | Paused(_) | Denial(_) => "{e}"
       else => fail e
     }
   }

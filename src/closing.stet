@@ -2,15 +2,28 @@
 import ./book { Book }
 import ./money { Amount, SignedAmount }
 import ./protocol { Charge, Reference, Statement }
-import ./sale { Part }
+import ./sale { Kind, Part, Sale }
 
 spec fn charge_in(book: Book, reference: Reference) -> Charge? {
   part = try book.part(reference)
-  if part.stage is :confirmed { :taken(part.amount) } else { none }
+  if part.stage is not :confirmed { return none }
+  if book.sales[reference.sale].refund is none {
+    :taken(part.amount)
+  } else {
+    :refunded(part.amount)
+  }
 }
 
-spec fn cents_confirmed(part: Part) -> Int {
-  if part.stage is :confirmed { part.amount.units } else { 0 }
+spec fn cents_confirmed(parts: [Part]) -> Int {
+  parts.sum(part => if part.stage is :confirmed { part.amount.units } else { 0 })
+}
+
+spec fn cents_agreed(sales: [Sale], kind: Kind) -> Int {
+  sales.sum(sale => if sale.kind() == kind { cents_confirmed(sale.parts) } else { 0 })
+}
+
+spec fn cents_paid(sales: [Sale], kind: Kind) -> Int {
+  sales.sum(sale => if sale.kind() == kind and sale.due == 0 { sale.total.units } else { 0 })
 }
 
 spec fn cents_taken(statement: Statement) -> Int {
@@ -23,12 +36,13 @@ spec fn cents_refunded(statement: Statement) -> Int {
 
 // Returns the statement that the processor should have.
 pub fn expected_statement(book: Book) -> Statement {
-  // It has each of the day's confirmed payments, and nothing else.
+  // It has each of the day's confirmed payments and refund parts, and nothing else.
   claim every reference: Reference { result.get(reference) == charge_in(book, reference) }
 
-  // Once the day may close, that comes to the sum of its paid bills.
+  // Once the day may close, that comes to the sum of its paid bills, less that of its refunds.
   claim if book.first_unfinished() is none {
-    cents_taken(result) == book.sales.sum(sale => if sale.due == 0 { sale.total.units } else { 0 })
+    cents_taken(result) == cents_paid(book.sales, :sale)
+      and cents_refunded(result) == cents_paid(book.sales, :refund)
   }
 
   var statement: Statement = Map()
@@ -37,8 +51,8 @@ pub fn expected_statement(book: Book) -> Statement {
       statement.get(key) == if key.sale < at { charge_in(book, key) } else { none }
     }
 
-    invariant cents_taken(statement)
-      == book.sales[..at].sum(done => done.parts.sum(part => cents_confirmed(part)))
+    invariant cents_taken(statement) == cents_agreed(book.sales[..at], :sale)
+    invariant cents_refunded(statement) == cents_agreed(book.sales[..at], :refund)
 
     for position, part in sale.parts {
       invariant every key: Reference {
@@ -47,11 +61,18 @@ pub fn expected_statement(book: Book) -> Statement {
       }
 
       invariant cents_taken(statement)
-        == book.sales[..at].sum(done => done.parts.sum(each => cents_confirmed(each)))
-          + sale.parts[..position].sum(each => cents_confirmed(each))
+        == cents_agreed(book.sales[..at], :sale)
+          + if sale.kind() is :sale { cents_confirmed(sale.parts[..position]) } else { 0 }
+
+      invariant cents_refunded(statement)
+        == cents_agreed(book.sales[..at], :refund)
+          + if sale.kind() is :refund { cents_confirmed(sale.parts[..position]) } else { 0 }
 
       if part.stage is :confirmed {
-        statement[Reference { day: book.day, sale: at, part: position }] = :taken(part.amount)
+        statement[Reference { day: book.day, sale: at, part: position }] = match sale.kind() {
+          :sale => :taken(part.amount)
+          :refund => :refunded(part.amount)
+        }
       }
     }
   }

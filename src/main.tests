@@ -228,7 +228,7 @@ test "a line that's refused changes no bill, and the till goes on" with scenario
       till: line 4: sale 1-1 is still open
       till: line 6: expected a card's name: a letter, and then letters, digits or dashes
       till: line 7: only 5.00 is due
-      till: line 8: expected sale AMOUNT, card NAME [AMOUNT], resume, abandon or close
+      till: line 8: expected sale AMOUNT, card NAME [AMOUNT], resume, abandon, refund SALE [NAME] [AMOUNT] or close
       till: line 10: no sale is open
       """
   })
@@ -969,5 +969,126 @@ test "a card is asked just when a bill is open, and no refused sale has paused i
     _ = run_till("sale 100;" + entries.map(entry => entry.line).join(";"))
     expect saved_stages().count("requested") == expected
     expect main_host().run_command("", program: "wiretap").stdout.count("requested") == expected
+  })
+}
+
+test "a sale is refunded from its latest payment backward, that day or a later one" with scenarios {
+  with_shop(() => {
+    first = run_till(
+      "sale 30; card ann 10; card declined; card bob; refund 1-1 25; refund 1-1 5.01; close"
+    )
+    expect first.stdout.trim() == """
+      sale 1-1: 30.00 due
+      1-1-1 ann 10.00: approved
+      sale 1-1: 20.00 due
+      1-1-2 declined 20.00: declined
+      sale 1-1: 20.00 due
+      1-1-3 bob 20.00: approved
+      1-1-1 ann 10.00: confirmed
+      1-1-3 bob 20.00: confirmed
+      --------------------------------
+      RECEIPT 1-1
+      ann                        10.00
+      bob                        20.00
+      TOTAL                      30.00
+      --------------------------------
+      refund 1-2: 25.00 of sale 1-1
+      1-2-1 bob -20.00: approved
+      1-2-2 ann -5.00: approved
+      1-2-1 bob -20.00: confirmed
+      1-2-2 ann -5.00: confirmed
+      --------------------------------
+      REFUND 1-2 OF 1-1
+      bob                       -20.00
+      ann                        -5.00
+      TOTAL                     -25.00
+      --------------------------------
+      totals for day 1
+        till: 30.00 in 2 payments, less 25.00 in 2 refunds, net 5.00
+        processor: 30.00 in 2 payments, less 25.00 in 2 refunds, net 5.00
+      0 differences
+      day 1 closed
+      """
+    expect first.exit_code == 1
+    expect first.stderr.lines() == ["till: line 6: only 5.00 is left to refund"]
+
+    second = run_till("sale 4.75; card cat; refund 1-1 bob; refund 1-1; refund 1-1 0.01; close")
+    expect second.stdout.trim() == """
+      sale 2-1: 4.75 due
+      2-1-1 cat 4.75: approved
+      2-1-1 cat 4.75: confirmed
+      --------------------------------
+      RECEIPT 2-1
+      cat                         4.75
+      TOTAL                       4.75
+      --------------------------------
+      refund 2-2: 5.00 of sale 1-1
+      2-2-1 ann -5.00: approved
+      2-2-1 ann -5.00: confirmed
+      --------------------------------
+      REFUND 2-2 OF 1-1
+      ann                        -5.00
+      TOTAL                      -5.00
+      --------------------------------
+      totals for day 2
+        till: 4.75 in 1 payment, less 5.00 in 1 refund, net -0.25
+        processor: 4.75 in 1 payment, less 5.00 in 1 refund, net -0.25
+      0 differences
+      day 2 closed
+      """
+    expect second.exit_code == 1
+    expect second.stderr.lines()
+      == ["till: line 3: only 0.00 is left to refund", "till: line 5: only 0.00 is left to refund"]
+  })
+}
+
+test "a refund needs a paid sale, a card that paid it, and no open bill" with scenarios {
+  with_shop(() => {
+    result = run_till(
+      "sale 12; card ann 3; card bob 5; card ann; sale 2; refund 1-1; card cat 1; abandon;"
+        + "refund 1-2; refund 1-1 cat; refund 1-1 0; refund 1-1 ann 6; refund 1-3"
+    )
+    expect result.stdout.trim() == """
+      sale 1-1: 12.00 due
+      1-1-1 ann 3.00: approved
+      sale 1-1: 9.00 due
+      1-1-2 bob 5.00: approved
+      sale 1-1: 4.00 due
+      1-1-3 ann 4.00: approved
+      1-1-1 ann 3.00: confirmed
+      1-1-2 bob 5.00: confirmed
+      1-1-3 ann 4.00: confirmed
+      --------------------------------
+      RECEIPT 1-1
+      ann                         3.00
+      bob                         5.00
+      ann                         4.00
+      TOTAL                      12.00
+      --------------------------------
+      sale 1-2: 2.00 due
+      1-2-1 cat 1.00: approved
+      sale 1-2: 1.00 due
+      sale 1-2: canceled
+      1-2-1 cat 1.00: reversed
+      refund 1-3: 6.00 of sale 1-1
+      1-3-1 ann -4.00: approved
+      1-3-2 ann -2.00: approved
+      1-3-1 ann -4.00: confirmed
+      1-3-2 ann -2.00: confirmed
+      --------------------------------
+      REFUND 1-3 OF 1-1
+      ann                        -4.00
+      ann                        -2.00
+      TOTAL                      -6.00
+      --------------------------------
+      """
+    expect result.exit_code == 1
+    expect result.stderr.lines() == [
+      "till: line 6: sale 1-2 is still open",
+      "till: line 9: no such paid sale",
+      "till: line 10: that card didn't pay this sale",
+      "till: line 11: expected an amount above zero, such as 12.50",
+      "till: line 13: no such paid sale",
+    ]
   })
 }

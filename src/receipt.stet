@@ -1,4 +1,4 @@
-// A paid sale's receipt.
+// The receipt for a paid sale, or for a refund.
 import ./money { Money }
 import ./sale { Sale }
 
@@ -6,23 +6,36 @@ const width = 32
 const rule = "-".repeat(width)
 
 pub fn render(name: Str, sale: Sale, is_copy: Bool) -> Text {
-  // It says whether it's a copy, and lists just the cards that paid, and then the total.
+  // It says what it's for and whether it's a copy, and lists just the cards that paid, and then the
+  // total. A refund's amounts are negative.
+  spec heading = if sale.refund is some(refund) {
+    "REFUND {name} OF {refund.of}"
+  } else {
+    "RECEIPT {name}"
+  }
+
   claim result.bytes
-    == (if is_copy { "{rule}\nRECEIPT {name} (COPY)\n" } else { "{rule}\nRECEIPT {name}\n" }).bytes
+    == (if is_copy { "{rule}\n{heading} (COPY)\n" } else { "{rule}\n{heading}\n" }).bytes
       + sale.parts.flat_map(part => if part.stage is :approved | :confirmed {
-        row(part.card, part.amount).bytes
+        row(part.card, sale.signed(part.amount)).bytes
       } else {
         []
       })
-      + "{row("TOTAL", sale.total)}{rule}\n".bytes
+      + "{row("TOTAL", sale.signed(sale.total))}{rule}\n".bytes
 
-  mark = if is_copy { " (COPY)" } else { "" }
-  var text = "{rule}\nRECEIPT {name}{mark}\n"
-  for part in sale.parts {
-    if part.pays() { text += row(part.card, part.amount) }
+  title = if sale.refund is some(refund) {
+    "REFUND {name} OF {refund.of}"
+  } else {
+    "RECEIPT {name}"
   }
 
-  "{text}{row("TOTAL", sale.total)}{rule}\n"
+  mark = if is_copy { " (COPY)" } else { "" }
+  var text = "{rule}\n{title}{mark}\n"
+  for part in sale.parts {
+    if part.pays() { text += row(part.card, sale.signed(part.amount)) }
+  }
+
+  "{text}{row("TOTAL", sale.signed(sale.total))}{rule}\n"
 }
 
 fn row(label: Str, amount: Money) -> Text {

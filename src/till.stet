@@ -6,6 +6,7 @@ import ./link { Link }
 import ./money { Amount, SignedAmount }
 import ./protocol { Answer, Reference, Request }
 import ./receipt
+import ./refund { Terms }
 import ./rules {
   has_lost_no_save, has_settled, is_new, is_receipt_for, is_saved_first, uses_new_references,
   was_reversed, was_sent,
@@ -131,6 +132,18 @@ pub fn Till.abandon_sale(edit self) {
   @is_paused = false
 }
 
+// Gives a refund in full, or else cancels it.
+pub fn Till.refund(edit self, terms: Terms) {
+  at = @saved.book.sales.size
+  @saved.record(:began_refund(terms))
+  @show_sale(at, "{@saved.book.sales[at].total} of sale {terms.of}")
+  while @saved.book.sales[at].next_draw() is some(draw) {
+    @request_approval(at, draw.card, draw.amount)
+  }
+
+  if @saved.book.sales[at].stage.is_paid { @settle(at) } else { @cancel(at) }
+}
+
 // Returns whether the processor agrees on every payment. The day closes either way, once any holds
 // that the till had forgotten are reversed.
 pub fn Till.close_day(edit self) -> Bool {
@@ -232,7 +245,7 @@ fn Till.request_approval(edit self, at: Size, card: Card, amount: Amount) {
   reference = @saved.book.reference(at, part)
 
   @saved.record(:stepped(at, :requested(card, amount)))
-  match @ask(:authorize(reference, card, amount)) {
+  match @ask(@saved.book.request_for(reference)) {
     :approved => @note(reference, :approved(part), "approved")
     :declined => @note(reference, :declined(part), "declined")
     else => @note(reference, :unanswered(part), "no answer")
@@ -387,7 +400,7 @@ fn Till.note(edit self, reference: Reference, step: Step, news: Str) {
   @show_part(reference, news)
 }
 
-fn Till.show_sale(self, at: Size, news: Str) { show("sale {@saved.book.sale_name(at)}: {news}") }
+fn Till.show_sale(self, at: Size, news: Str) { show("{@saved.book.title(at)}: {news}") }
 
 fn Till.show_due(self, at: Size) { @show_sale(at, "{@saved.book.sales[at].due} due") }
 
