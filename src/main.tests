@@ -1092,3 +1092,208 @@ test "a refund needs a paid sale, a card that paid it, and no open bill" with sc
     ]
   })
 }
+
+test "a declined part cancels the refund, and the money can be refunded later" with scenarios {
+  with_shop(() => {
+    result = run_till(
+      "sale 9; card ann 2; card refund-declined 3; card bob; refund 1-1; refund 1-1 bob; close",
+      "--timeout 500ms",
+    )
+    expect result.stdout.trim() == """
+      sale 1-1: 9.00 due
+      1-1-1 ann 2.00: approved
+      sale 1-1: 7.00 due
+      1-1-2 refund-declined 3.00: approved
+      sale 1-1: 4.00 due
+      1-1-3 bob 4.00: approved
+      1-1-1 ann 2.00: confirmed
+      1-1-2 refund-declined 3.00: confirmed
+      1-1-3 bob 4.00: confirmed
+      --------------------------------
+      RECEIPT 1-1
+      ann                         2.00
+      refund-declined             3.00
+      bob                         4.00
+      TOTAL                       9.00
+      --------------------------------
+      refund 1-2: 9.00 of sale 1-1
+      1-2-1 bob -4.00: approved
+      1-2-2 refund-declined -3.00: declined
+      refund 1-2: canceled
+      1-2-1 bob -4.00: reversed
+      refund 1-3: 4.00 of sale 1-1
+      1-3-1 bob -4.00: approved
+      1-3-1 bob -4.00: confirmed
+      --------------------------------
+      REFUND 1-3 OF 1-1
+      bob                        -4.00
+      TOTAL                      -4.00
+      --------------------------------
+      totals for day 1
+        till: 9.00 in 3 payments, less 4.00 in 1 refund, net 5.00
+        processor: 9.00 in 3 payments, less 4.00 in 1 refund, net 5.00
+      0 differences
+      day 1 closed
+      """
+    expect result.exit_code == 0 and result.stderr == ""
+  })
+}
+
+test "a refund in doubt keeps the day open, and a restart decides as for a sale" with scenarios {
+  with_shop(() => {
+    first = run_till(
+      "sale 9; card refund-stubborn 4; card bob; refund 1-1; refund 1-1 bob; close; close; close",
+      "--timeout 500ms",
+    )
+    expect first.stdout.trim() == """
+      sale 1-1: 9.00 due
+      1-1-1 refund-stubborn 4.00: approved
+      sale 1-1: 5.00 due
+      1-1-2 bob 5.00: approved
+      1-1-1 refund-stubborn 4.00: confirmed
+      1-1-2 bob 5.00: confirmed
+      --------------------------------
+      RECEIPT 1-1
+      refund-stubborn             4.00
+      bob                         5.00
+      TOTAL                       9.00
+      --------------------------------
+      refund 1-2: 9.00 of sale 1-1
+      1-2-1 bob -5.00: approved
+      1-2-2 refund-stubborn -4.00: no answer
+      refund 1-2: canceled
+      1-2-1 bob -5.00: reversed
+      1-2-2 refund-stubborn -4.00: in doubt, will reverse it again
+      1-2-2 refund-stubborn -4.00: in doubt, will reverse it again
+      1-2-2 refund-stubborn -4.00: in doubt, will reverse it again
+      1-2-2 refund-stubborn -4.00: reversed
+      totals for day 1
+        till: 9.00 in 2 payments
+        processor: 9.00 in 2 payments
+      0 differences
+      day 1 closed
+      """
+    expect first.exit_code == 1
+    expect first.stderr.lines() == [
+      "till: line 5: refund 1-2 is still in doubt",
+      "till: line 6: refund 1-2 is still in doubt",
+      "till: line 7: refund 1-2 is still in doubt",
+    ]
+
+    second = run_till("refund 1-1 bob 2", "--cut-before approved")
+    expect second.stdout.trim() == """
+      refund 2-1: 2.00 of sale 1-1
+      """
+    expect second.exit_code == 137 and second.stderr == ""
+
+    third = run_till("refund 1-1 bob", "--cut-before printed")
+    expect third.stdout.trim() == """
+      refund 2-1: left unfinished, decided to cancel
+      refund 2-1: canceled
+      2-1-1 bob -2.00: reversed
+      refund 2-2: 5.00 of sale 1-1
+      2-2-1 bob -5.00: approved
+      2-2-1 bob -5.00: confirmed
+      --------------------------------
+      REFUND 2-2 OF 1-1
+      bob                        -5.00
+      TOTAL                      -5.00
+      --------------------------------
+      """
+    expect third.exit_code == 137 and third.stderr == ""
+
+    fourth = run_till("close")
+    expect fourth.stdout.trim() == """
+      refund 2-2: left unfinished, decided to reprint
+      --------------------------------
+      REFUND 2-2 OF 1-1 (COPY)
+      bob                        -5.00
+      TOTAL                      -5.00
+      --------------------------------
+      totals for day 2
+        till: 0.00 in 0 payments, less 5.00 in 1 refund, net -5.00
+        processor: 0.00 in 0 payments, less 5.00 in 1 refund, net -5.00
+      0 differences
+      day 2 closed
+      """
+    expect fourth.exit_code == 0 and fourth.stderr == ""
+  })
+}
+
+test "a refused refund saves nothing, sends nothing and pauses nothing" with scenarios {
+  with_shop(() => {
+    _ = run_till("sale 5; card declined; card ann; sale 7; abandon")
+    expect run_till("").exit_code == 0  // A start cuts off the room that the last run had reserved.
+    journals = (read_file_bytes("shop/till.0"), read_file_bytes("shop/processor.0"))
+    refusals: List<(Text, Text)> = [
+      ("", "expected sale AMOUNT"),
+      ("1-1 ann 1 1", "expected sale AMOUNT"),
+      ("1-1-2", "expected a sale's number"),
+      ("1-1 -1", "expected an amount"),
+      ("1-1 ann ann", "expected an amount"),
+      ("1-1 1 ann", "expected a card's name"),
+      ("0-1", "no such paid sale"),
+      ("1-2", "no such paid sale"),
+      ("1-3", "no such paid sale"),
+      ("2-1 bob 9", "no such paid sale"),
+      ("1-1 declined 9", "that card didn't pay this sale"),
+      ("1-1 92233720368547758.07", "only 5.00 is left to refund"),
+    ]
+
+    for (words, complaint) in refusals {
+      result = run_till("refund {words}")
+      expect result.exit_code == 1 and result.stdout == ""
+      expect result.stderr.starts_with("till: line 1: {complaint}")
+    }
+
+    expect run_command("run shop", input: "refund 1-1").stderr.contains("no newline")
+    expect (read_file_bytes("shop/till.0"), read_file_bytes("shop/processor.0")) == journals
+    expect run_till("sale 3; refund 9-9; card bob 1; sale 4; refund 1-1; card bob").stderr.trim()
+      == """
+        till: line 2: sale 1-3 is still open
+        till: line 4: sale 1-3 is still open
+        till: line 5: sale 1-3 is still open
+        till: line 6: sale 1-3 is paused: resume or abandon it
+        """
+  })
+}
+
+test "no part is asked after one that's unanswered, as the journal shows" with scenarios {
+  card = each("refund-lost", "refund-silent", "refund-late")
+  with_shop(() => {
+    expect run_till("sale 9; card ann 2; card {card} 3; card bob; close").exit_code == 0
+    expect run_till("refund 1-1; refund 1-1 ann 1; close").exit_code == 0
+    expect run_command("journal shop").stdout.cut_text("day 1\n").1?.trim() == """
+      began      refund 2-1 9.00 of sale 1-1
+      requested  2-1-1 bob -4.00
+      approved   2-1-1 bob -4.00
+      requested  2-1-2 {card} -3.00
+      unanswered 2-1-2 {card} -3.00
+      abandoned  refund 2-1
+      reversed   2-1-1 bob -4.00
+      reversed   2-1-2 {card} -3.00
+      began      refund 2-2 1.00 of sale 1-1
+      requested  2-2-1 ann -1.00
+      approved   2-2-1 ann -1.00
+      confirmed  2-2-1 ann -1.00
+      printing   refund 2-2
+      printed    refund 2-2
+      closed     day 2
+      """
+  })
+}
+
+test "a refund in doubt is retried, and only holds up refunds of its own sale" with scenarios {
+  with_shop(() => {
+    first = run_till("sale 5; card refund-stubborn; sale 7; card ann; refund 1-1; refund 1-2")
+    expect first.exit_code == 1 and first.stderr == ""
+    expect first.stdout.contains("REFUND 1-4 OF 1-2\n")
+    expect first.stdout.ends_with("refund 1-3: in doubt until the next start\n")
+
+    process = start_command("run shop")
+    wait(1m)
+    process.close_input()
+    expect process.wait_for_exit(1s) == 0
+    expect process.stdout().ends_with("1-3-1 refund-stubborn -5.00: reversed\n")
+  })
+}
