@@ -8,7 +8,7 @@ import server/scenarios {
 }
 import server/wal
 import ./money { Amount, Money }
-import ./protocol { Answer, Call, Reference, Reply, Request }
+import ./protocol { Answer, Call, Draw, Reference, Reply, Request }
 import ./sale { Card }
 
 fn with_machine(scene: fn()) {
@@ -799,8 +799,8 @@ test "the journal shows each stage, even while the till is running" with scenari
 }
 
 // Restarts the till until it's content, and then compares the first day's receipts with what the
-// processor charged. `printed` is all the output so far, and every bill is for `total`. Returns the
-// positions of the sales that were charged.
+// processor charged. `printed` is all the output so far, and every bill is for `total`. Any refund
+// is for all of the first. Returns the positions of the sales and refunds that went through.
 fn audit(take printed: Text, sale_count: Size, total: Money) -> List<Size> {
   for attempt in 0..=4 {
     restart = run_till("")
@@ -812,18 +812,21 @@ fn audit(take printed: Text, sale_count: Size, total: Money) -> List<Size> {
   :statement(statement) = ask_processor(:statement(1)) else panic("that isn't a statement")
   var charged = List.filled(sale_count, Money.units(0))
   for reference, charge in statement {
-    :taken(amount) = charge else panic("{reference} is still held")
-    charged[reference.sale] += amount
+    charged[reference.sale] += match charge {
+      :taken(amount) => amount
+      :refunded(amount) => -amount
+      :held(_) => panic("{reference} is still held")
+    }
   }
 
   var sold = List<Size>()
   for at, amount in charged {
-    originals = printed.count("RECEIPT 1-{at + 1}\n")
-    has_receipt = originals > 0 or printed.contains("RECEIPT 1-{at + 1} (COPY)")
-    expect originals <= 1
-    expect amount == if has_receipt { total } else { 0 }
-    if has_receipt {
-      expect not printed.contains("sale 1-{at + 1}: canceled")
+    (bill, refund) = ("RECEIPT 1-{at + 1}", "REFUND 1-{at + 1} OF 1-1")
+    expect printed.count("{bill}\n") + printed.count("{refund}\n") <= 1
+    expect has_receipt(printed, bill) == (amount == total)
+    expect has_receipt(printed, refund) == (amount == -total)
+    if amount != 0 {
+      expect amount.abs() == total and not printed.contains(" 1-{at + 1}: canceled")
       sold.push(at)
     }
   }
@@ -831,6 +834,10 @@ fn audit(take printed: Text, sale_count: Size, total: Money) -> List<Size> {
   expect run_till("close").exit_code == 0
   audit_requests(statement.keys())
   sold
+}
+
+fn has_receipt(printed: Str, title: Str) -> Bool {
+  printed.contains("{title}\n") or printed.contains("{title} (COPY)")
 }
 
 // The processor has heard no request twice, and none that the till has forgotten. Nor has it heard
@@ -1295,5 +1302,107 @@ test "a refund in doubt is retried, and only holds up refunds of its own sale" w
     process.close_input()
     expect process.wait_for_exit(1s) == 0
     expect process.stdout().ends_with("1-3-1 refund-stubborn -5.00: reversed\n")
+  })
+}
+
+test "whatever fails, a refund is given in full with a receipt, or not at all" with scenarios {
+  card = each("ann", "refund-late")
+  with_shop(() => {
+    sale = run_till("sale 5; card {card} 2; card bob")
+    refund = simulate(() => run_till("refund 1-1"))
+
+    // Whatever became of that one, the money is only given back once.
+    again = run_till("refund 1-1")
+    given = audit(sale.stdout + refund.stdout + again.stdout, 3, 5)
+    expect given.size == if card == "ann" { 2 } else { 1 }
+  })
+}
+
+test "a refund stands just when its last approval was saved before the power cut" with scenarios {
+  stage = each(Stage.began, :requested, :approved, :confirmed, :printing, :printed)
+  with_shop(() => {
+    sale = run_till("sale 5; card ann 2; card bob")
+    cut = run_till("refund 1-1", "--cut-before {stage.name}")
+    expect cut.exit_code == 137
+    main_host().power_loss()
+    expect audit(sale.stdout + cut.stdout, 2, 5).has(1)
+      == (stage is :confirmed | :printing | :printed)
+  })
+}
+
+test "a refund that the backup lacks isn't given again, or undone by a reversal" with scenarios {
+  with_shop(() => {
+    _ = run_till("sale 5; card ann; close")
+    run_and_forget("till", "refund 1-1 3")
+    result = run_till("sale 1; card lost; abandon; refund 1-1; refund 1-1 2; close")
+    expect result.stdout.contains("2-1-1 lost 1.00: reversed")
+    expect result.stdout.contains("2-2-1 ann -5.00: declined")
+    expect result.stdout.lines().last_items(5) == [
+      "  till: 0.00 in 0 payments, less 2.00 in 1 refund, net -2.00",
+      "  processor: 0.00 in 0 payments, less 5.00 in 2 refunds, net -5.00",
+      "1 difference",
+      "  2-1-1: till has nothing, processor refunded 3.00",
+      "day 2 closed",
+    ]
+  })
+}
+
+test "the close reverses a held refund that the till forgot, which frees the money" with scenarios {
+  with_shop(() => {
+    _ = run_till("sale 5; card ann")
+    draw = Draw { payment: first_payment, card: "ann", amount: 5 }
+    expect ask_processor(:refund(Reference { ..first_payment, sale: 1 }, draw)) == :approved
+    expect run_till("close").stdout.lines().last_items(3) == [
+      "  1-2-1: till has nothing, processor holds -5.00 unconfirmed",
+      "1-2-1 hold of -5.00: reversed",
+      "day 1 closed",
+    ]
+
+    expect run_till("refund 1-1").stdout.contains("2-1-1 ann -5.00: confirmed")
+  })
+}
+
+type Mishap = refund(Dollars, cut_before: Stage?) | close | restore(backup: u8)
+type Mishaps = List<Mishap> where it.size <= 10
+
+// Returns what the processor has refunded to a card, or holds for it, on these first days.
+fn refunded_to(card: Str, days: Size) -> Money {
+  heard = main_host().run_command("", program: "wiretap").stdout
+  var total: Money = 0
+  for day in 1..=days {
+    :statement(statement) = ask_processor(:statement(day)) else panic("that isn't a statement")
+    for reference, charge in statement {
+      // Only the first request under a number can have been approved.
+      request = heard.cut_text("requested  {reference} ").1 else panic("it wasn't asked for")
+      if request.starts_with("{card} -") {
+        total += match charge {
+          :refunded(amount) => amount
+          :held(amount) => -amount
+          :taken(_) => panic("a refund charged the card")
+        }
+      }
+    }
+  }
+
+  total
+}
+
+test "no card gets back more than it paid, whichever backups are restored" (mishaps: Mishaps)
+    with scenarios {
+  with_shop(() => {
+    _ = run_till("sale 3; card ann 1; card bob")
+    var backups = List<List<u8>>()
+    for mishap in mishaps {
+      backups.push(read_file_bytes("shop/till.0") else panic("there's no journal"))
+      match mishap {
+        :refund(dollars, stage) =>
+          _ = run_till("refund 1-1 {dollars}", stage.map(cut => "--cut-before {cut.name}") else "")
+        :close => _ = run_till("close")
+        :restore(backup) => write_file("shop/till.0", backups[backup % backups.size])
+      }
+    }
+
+    days = 1 + mishaps.count(mishap => mishap is :close)
+    expect refunded_to("ann", days) <= 1 and refunded_to("bob", days) <= 2
   })
 }
