@@ -1406,3 +1406,73 @@ test "no card gets back more than it paid, whichever backups are restored" (mish
     expect refunded_to("ann", days) <= 1 and refunded_to("bob", days) <= 2
   })
 }
+
+table Payer | card: Str {
+  ann       | "ann"
+  bob       | "bob"
+  fussy     | "refund-declined"
+}
+
+type Payments = List<(Payer, Dollars)> where 1 <= it.size <= 4
+type Errand = buy(Payments) | give_back(bill: u8, Payer?, Dollars?) | close
+type Errands = List<Errand> where it.size <= 15
+
+// The model keeps each dollar that hasn't been refunded as a coin, in the order they were paid.
+data Coin { part: Size, payer: Payer }
+
+test "refunds match a model that hands back one coin at a time" (first: Payments, errands: Errands)
+    with scenarios {
+  var bills = List<(Text, List<Coin>)>(), day = 1, number = 0
+  var lines = List<Text>(), confirmed = List<Text>(), complaints = ""
+  for errand in [Errand.buy(first)] + errands {
+    match errand {
+      :buy(payments) => {
+        var coins = List<Coin>()
+        lines.push("sale {payments.sum(payment => payment.1)}")
+        for part, (payer, dollars) in payments {
+          lines.push("card {payer.card} {dollars}")
+          coins.grow_by(dollars, Coin { part, payer })
+        }
+
+        number += 1
+        bills.push(("{day}-{number}", coins))
+      }
+      :give_back(pick, payer, dollars) => {
+        edit bill = bills[pick % bills.size]
+        lines.push("refund {bill.0} {payer?.card else ""} {dollars.map(n => "{n}") else ""}")
+        left = bill.1.filter(coin => payer is none or payer == coin.payer)
+        if left.size < (dollars else 1) {
+          complaints += "{lines.size}:"
+          continue
+        }
+
+        number += 1
+        given = left.last_items(dollars else left.size).reversed()
+        if given.any(coin => coin.payer is :fussy) { continue }
+        for coin in given {
+          _ = bill.1.remove(bill.1.find(coin) else panic("it was left"))
+        }
+
+        for at, coins in given.chunks_by(coin => coin.part) {
+          confirmed.push(
+            "{day}-{number}-{at + 1} {coins[0].payer.card} -{coins.size}.00: confirmed"
+          )
+        }
+      }
+      :close => {
+        lines.push("close")
+        day += 1
+        number = 0
+      }
+    }
+  }
+
+  with_shop(() => {
+    result = run_till(lines.join(";") + "; close")
+    expect result.stdout.lines()
+        .filter(line => line.contains(" -") and line.ends_with(": confirmed"))
+        .join("\n")
+      == confirmed.join("\n")
+    expect result.stderr.lines().map(line => line.words().list()[2]).join("") == complaints
+  })
+}
