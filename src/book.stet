@@ -91,7 +91,7 @@ pub spec fn Book.matches_except(self, was: Book, changed: Size) -> Bool {
 }
 
 pub fn Book.apply(edit self, event: Event) {
-  claim if fails { self == old self }
+  claim if fails { identical(self, old self) }
 
   // The day never ends while a card's fate is in doubt, or a receipt is owed.
   claim if @day != old @day {

@@ -67,11 +67,11 @@ claim before Link.ask(_, request) { rules.is_saved_first(request) }
 // References only rise, so a run never asks for a payment twice. Nor does it ask for one that an
 // earlier run saved.
 claim before Link.ask(_, request) {
-  if request is :authorize(reference, _, _) { rules.outranks_requests(reference) }
+  if request.asks_for() is some(reference) { rules.outranks_requests(reference) }
 }
 
 claim before Link.ask(_, request) {
-  if request is :authorize(reference, _, _) {
+  if request.asks_for() is some(reference) {
     every SavedBook.open returned found { found.book.latest_rank() < reference.rank() }
   }
 }

@@ -48,6 +48,14 @@ pub type Request =
 
 pub Request is Bytes { is_saved = true }
 
+// The payment or refund part that this asks to have approved.
+pub spec fn Request.asks_for(self) -> Reference? {
+  match self {
+    :authorize(reference, _, _) | :refund(reference, _) => reference
+    :advise(_, _) | :statement(_) => none
+  }
+}
+
 pub type Answer = approved | declined | acknowledged | statement(Statement)
 
 // Each payment and refund part of a day that has gone through, or still may.

@@ -4,30 +4,38 @@ import server/wal
 import ./book { Book }
 import ./closing
 import ./link { Link }
-import ./protocol { Reference, Request }
+import ./money { Amount }
+import ./protocol { Draw, Reference, Request }
 import ./receipt
-import ./sale { Advice, Part, Step }
+import ./sale { Advice, Card, Part, Step }
 import ./saved_book { SavedBook }
 
-// Whether any payment that this asks for has just been saved, under the same reference.
+// Whether any payment or refund part that this asks for has just been saved, as just that.
 pub spec fn is_saved_first(request: Request) -> Bool {
-  if request is :authorize(reference, card, amount) {
-    last SavedBook.record(saved, event) returned _
-      and event == :stepped(reference.sale, :requested(card, amount))
-      and saved.book.part(reference) == Part { card, amount, stage: :requested }
+  match request {
+    :authorize(reference, card, amount) => was_just_saved(reference, card, amount, none)
+    :refund(reference, draw) => was_just_saved(reference, draw.card, draw.amount, draw)
+    :advise(_, _) | :statement(_) => true
   }
+}
+
+spec fn was_just_saved(reference: Reference, card: Card, amount: Amount, draw: Draw?) -> Bool {
+  last SavedBook.record(saved, event) returned _
+    and event == :stepped(reference.sale, :requested(card, amount))
+    and saved.book.part(reference) == Part { card, amount, stage: :requested }
+    and saved.book.sales[reference.sale].draws().get(reference.part) == draw
 }
 
 // Whether a reference comes after that of every request so far.
 pub spec fn outranks_requests(reference: Reference) -> Bool {
   every Link.ask(_, earlier) returned _ {
-    if earlier is :authorize(asked, _, _) { asked.rank() < reference.rank() }
+    if earlier.asks_for() is some(asked) { asked.rank() < reference.rank() }
   }
 }
 
 // Whether any payment that this asks for is new, both to this earlier book and to the link.
 pub spec fn is_new(request: Request, was: Book) -> Bool {
-  if request is :authorize(reference, _, _) {
+  if request.asks_for() is some(reference) {
     was.latest_rank() < reference.rank() and outranks_requests(reference)
   }
 }
@@ -36,7 +44,7 @@ pub spec fn is_new(request: Request, was: Book) -> Bool {
 pub spec fn uses_new_references(was: Book, book: Book) -> Bool {
   was.latest_rank() <= book.latest_rank()
     and every Link.ask(_, request) returned _ {
-      if request is :authorize(reference, _, _) {
+      if request.asks_for() is some(reference) {
         was.latest_rank() < reference.rank() <= book.latest_rank()
       }
     }
@@ -58,7 +66,7 @@ pub spec fn matches_answer(day: Size, sale: Size, step: Step) -> Bool {
 }
 
 spec fn was_just_asked(reference: Reference) -> Bool {
-  last Link.ask(_, request) returned _ and request is :authorize(asked, _, _) and asked == reference
+  last Link.ask(_, request) returned _ and request.asks_for() is some(asked) and asked == reference
 }
 
 spec fn was_just_acknowledged(reference: Reference, advice: Advice) -> Bool {
@@ -91,6 +99,7 @@ pub spec fn is_receipt_for(text: [u8], book: Book, at: Size) -> Bool {
     and name == "{book.day}-{at + 1}"
     and bill.parts == book.sales[at].parts
     and bill.total == book.sales[at].total
+    and bill.refund == book.sales[at].refund
 }
 
 // Whether the latest output compares this book with what the processor has just said of its day.

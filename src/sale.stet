@@ -96,6 +96,13 @@ pub type Sale {
     }
   }
 
+  // A refund's parts are the ones that it began with.
+  claim if @refund is some(refund) {
+    @parts.size <= refund.draws.size and every at, part in @parts {
+      part.card == refund.draws[at].card and part.amount == refund.draws[at].amount
+    }
+  }
+
 pub fn Sale.new(total: Amount, take refund: Refund? = none) -> Sale {
   Sale { total, due: total, parts: [], stage: :open, refund }
 }
@@ -147,7 +154,7 @@ pub fn Sale.apply(edit self, step: Step) {
   claim if fails { self == old self }
 
   // No card is forgotten, and no amount changes.
-  claim @total == old @total and @parts.size >= old @parts.size
+  claim @total == old @total and @refund == old @refund and @parts.size >= old @parts.size
   claim every at, was in old @parts { @parts[at].amount == was.amount }
 
   // A request with no answer is reversed, and only an acknowledgment ends that.

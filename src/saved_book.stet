@@ -15,7 +15,7 @@ pub type SavedBook {
   events: Events,  // Those that the log had at the start, and those that it has been given since.
 }
   // A running till and a restart get the same book from the same journal.
-  claim replayed(@events) == @book
+  claim replayed(@events) is some(book) and identical(book, @book)
 
 type Events = ProofOnly<List<Event>>
 
@@ -73,9 +73,9 @@ pub fn SavedBook.record(edit self, event: Event) {
 fn replay(edit book: Book, record: [u8]) -> Event? {
   claim if bytes.try_decode<Event>(record) is some(event)
       and (old book).after(event) is some(next) {
-    result == event and book == next
+    result == event and identical(book, next)
   } else {
-    result is none and book == old book
+    result is none and identical(book, old book)
   }
 
   event = try bytes.try_decode<Event>(record)

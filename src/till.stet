@@ -1,6 +1,7 @@
 // Carries out sales. Each stage is saved before anything is sent or printed because of it.
 import error
 import io
+import server/wal
 import ./closing
 import ./link { Link }
 import ./money { Amount, SignedAmount }
@@ -134,10 +135,30 @@ pub fn Till.abandon_sale(edit self) {
 
 // Gives a refund in full, or else cancels it.
 pub fn Till.refund(edit self, terms: Terms) {
+  // It's approved in full and has its receipt, or it's canceled. Either way, what it owes is sent.
+  claim if succeeds {
+    @saved.book.sales.size == old @saved.book.sales.size + 1
+      and has_settled(@saved.book, old @saved.book.sales.size)
+      and @saved.book.sales.last() is some(given)
+      and given.stage == fate(given)
+  }
+
+  // A refusal saves and sends nothing.
+  claim if (old @saved.book).after(:began_refund(terms)) is none {
+    fails and wal.BlockingLog.append never called and Link.ask never called
+  }
+
+  // It never charges a card, or pauses a bill.
+  claim before Link.ask(_, request) { request is :refund(_, _) | :advise(_, _) }
+  claim @is_paused == old @is_paused
+
   at = @saved.book.sales.size
   @saved.record(:began_refund(terms))
   @show_sale(at, "{@saved.book.sales[at].total} of sale {terms.of}")
   while @saved.book.sales[at].next_draw() is some(draw) {
+    invariant @saved.book.sales.size == at + 1 and @saved.book.sales[at].kind() is :refund
+    invariant uses_new_references(old @saved.book, @saved.book) and has_lost_no_save()
+
     @request_approval(at, draw.card, draw.amount)
   }
 
@@ -233,8 +254,15 @@ pub fn Till.shut_down(edit self) -> Bool {
 fn Till.open_sale(self) -> Size { @saved.book.open_sale() else fail Obstacle.no_open_sale }
 
 fn Till.request_approval(edit self, at: Size, card: Card, amount: Amount) {
-  proved require not @is_paused
+  proved require at < @saved.book.sales.size
+  proved require not @is_paused or @saved.book.sales[at].kind() is :refund
+  claim at < @saved.book.sales.size
+    and @saved.book.sales[at].refund == (old @saved.book).sales[at].refund
   claim @saved.book.matches_except(old @saved.book, at)
+
+  claim before Link.ask(_, request) {
+    (request is :refund(_, _)) == ((old @saved.book).sales[at].kind() is :refund)
+  }
 
   // The request isn't left waiting: it's answered, or else it's to be reversed.
   claim if succeeds {
@@ -255,6 +283,7 @@ fn Till.request_approval(edit self, at: Size, card: Card, amount: Amount) {
 fn Till.cancel(edit self, at: Size) {
   proved require at < @saved.book.sales.size and @saved.book.sales[at].due > 0
   claim @saved.book.matches_except(old @saved.book, at)
+  claim before Link.ask(_, request) { request is :advise(_, _) }
   claim if succeeds {
     has_settled(@saved.book, at) and @saved.book.sales[at].stage is :canceled
   }
