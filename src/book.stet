@@ -2,7 +2,7 @@
 import bytes { Bytes }
 import ./money { Amount }
 import ./protocol { Reference, Request, rank_of }
-import ./refund { Denial, Drawn, Refund, SaleId, Terms, plan, total_of }
+import ./refund { Denial, Drawn, Refund, SaleId, Terms, cents_drawn, cents_in, plan, total_of }
 import ./sale { Advice, Kind, Part, Refusal, Sale, Step }
 
 pub type Event =
@@ -66,6 +66,52 @@ pub type Book {
     if sale.stage is :open { at == @sales.size - 1 }
   }
 
+  // No payment is refunded more than it paid, counting every day's refunds that weren't canceled.
+  claim refunds_fit_payments(@closed_days, @sales, @drawn)
+
+  // Only a sale's latest refund can be under way or in doubt.
+  claim lists_pending_refunds(@latest_refunds, @sales)
+
+spec fn refunds_fit_payments(closed_days: [List<Sale>], today: [Sale], drawn: Drawn) -> Bool {
+  opaque
+  every payment: Reference {
+    cents = drawn.on(payment).units
+    cents
+        == closed_days.sum(sales => cents_refunded(sales, payment)) + cents_refunded(today, payment)
+      and cents <= cents_paid(closed_days, today, payment)
+  }
+}
+
+spec fn lists_pending_refunds(latest: Map<SaleId, Size>, sales: [Sale]) -> Bool {
+  opaque
+  every at, sale in sales {
+    if sale.refund is some(refund) and (sale.stage is :open or sale.is_in_doubt()) {
+      latest.get(refund.of) == at
+    }
+  }
+}
+
+spec fn cents_refunded(sales: [Sale], payment: Reference) -> Int {
+  sales.sum(sale => if sale.stage is :canceled { 0 } else { cents_drawn(sale.draws(), payment) })
+}
+
+spec fn cents_paid(closed_days: [List<Sale>], today: [Sale], payment: Reference) -> Int {
+  if payment.day == closed_days.size + 1 { return cents_paid_in(today, payment) }
+  sales = closed_days.get(payment.day - 1) else return 0
+  cents_paid_in(sales, payment)
+}
+
+// What a card paid toward one of a day's paid bills.
+spec fn cents_paid_in(sales: [Sale], payment: Reference) -> Int {
+  sale = sales.get(payment.sale) else return 0
+  part = sale.parts.get(payment.part) else return 0
+  if sale.refund is none and sale.due == 0 and part.stage is :approved | :confirmed {
+    part.amount.units
+  } else {
+    0
+  }
+}
+
 pub fn Book.new() -> Book { Book { day: 1, sales: [] } }
 
 // The payment of today that a reference names, if there is one.
@@ -107,6 +153,10 @@ pub fn Book.apply(edit self, event: Event) {
   }
 
   claim if @day == old @day { @sales.size >= old @sales.size }
+
+  // A closed day is kept as it was.
+  claim @closed_days
+    == if @day == old @day { old @closed_days } else { old @closed_days + [old @sales] }
 
   // A request becomes its sale's next part.
   claim if succeeds and event is :stepped(at, :requested(card, amount)) {
@@ -196,6 +246,37 @@ fn Book.sale(self, id: SaleId) -> read Sale? {
 
 // Returns the refund that these terms would begin, or fails with the first reason to refuse it.
 fn Book.refund_for(self, terms: Terms) -> Sale {
+  claim if succeeds {
+    result.stage is :open
+      and result.parts.is_empty()
+      and result.refund?.of == terms.of
+      and result.total.units == cents_in(result.draws())
+      and (terms.amount is none or terms.amount == result.total)
+  }
+
+  // It goes only to cards that paid that sale, and for no more than is left of their payments.
+  claim if succeeds {
+    @sale(terms.of) is some(sale)
+      and sale.refund is none
+      and sale.due == 0
+      and not sale.is_in_doubt()
+      and every draw in result.draws() { terms.allows(draw, sale.parts) }
+  }
+
+  claim if succeeds {
+    every payment: Reference {
+      @drawn.on(payment).units + cents_drawn(result.draws(), payment)
+        <= cents_paid(@closed_days, @sales, payment)
+    }
+  }
+
+  // No bill is open, and no other refund of that sale is in doubt.
+  claim if succeeds {
+    every other in @sales {
+      other.stage is not :open and not (other.refund?.of == terms.of and other.is_in_doubt())
+    }
+  }
+
   if @open_sale() is some(at) { fail @unfinished(at) }
   sale = @sale(terms.of) else fail Denial.no_such_sale
   if not sale.stage.is_paid or sale.kind() is :refund { fail Denial.no_such_sale }

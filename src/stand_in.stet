@@ -24,11 +24,41 @@ pub type Accounts { days: Map<Size, Day>, refunded: Refunded }
     every reference, _ in day.payments { reference.day == number }
   }
 
+  // No payment is refunded more than was taken in it, whatever the till has forgotten.
+  claim every payment: Reference {
+    cents_refunded(@days, payment) <= cents_taken(@days, payment)
+  }
+  claim every payment: Reference {
+    cents_counted(@refunded, payment) == cents_refunded(@days, payment)
+  }
+
 type Day {
   payments: Map<Reference, Payment> = Map(),
   used: Set<Reference> = Set(),  // Every reference that has been heard of, even just in a reversal.
 }
   claim every reference, _ in @payments { @used.has(reference) }
+
+spec fn Payment.cents_refunded(self, payment: Reference) -> Int {
+  if @drawn_on == payment and @standing is not :released { @amount.units } else { 0 }
+}
+
+spec fn Day.cents_refunded(self, payment: Reference) -> Int {
+  @payments.values().sum(part => part.cents_refunded(payment))
+}
+
+spec fn cents_refunded(days: Map<Size, Day>, payment: Reference) -> Int {
+  days.values().sum(day => day.cents_refunded(payment))
+}
+
+spec fn cents_taken(days: Map<Size, Day>, reference: Reference) -> Int {
+  day = days.get(reference.day) else return 0
+  payment = day.payments.get(reference) else return 0
+  if payment.standing is :taken and payment.drawn_on is none { payment.amount.units } else { 0 }
+}
+
+spec fn cents_counted(refunded: Refunded, payment: Reference) -> Int {
+  refunded.get(payment)?.units else 0
+}
 
 pub type Response = at_once(Answer) | late(Answer) | silence
 
@@ -108,7 +138,11 @@ fn Day.hold(
   amount: Amount,
   drawn_on: Reference?,
 ) -> Response {
-  proved require @used.has(reference)
+  proved require @used.has(reference) and not @payments.has(reference)
+  claim every payment: Reference {
+    @cents_refunded(payment)
+      == (old self).cents_refunded(payment) + if drawn_on == payment { amount.units } else { 0 }
+  }
 
   reversals_to_ignore = if card == "stubborn" { stubborn_reversals } else { 0 }
   @payments[reference] = Payment { amount, drawn_on, standing: :held, reversals_to_ignore }
@@ -126,6 +160,12 @@ fn Day.take_advice(
   advice: Advice,
   edit refunded: Refunded,
 ) -> Response {
+  claim every source: Reference {
+    @cents_refunded(source) <= (old self).cents_refunded(source)
+      and @cents_refunded(source) - (old self).cents_refunded(source)
+        == cents_counted(refunded, source) - cents_counted(old refunded, source)
+  }
+
   @used.add(reference)
   edit payment = @payments.get(reference) else return :at_once(:acknowledged)
   match advice {

@@ -5,7 +5,7 @@ import server/wal
 import ./closing
 import ./link { Link }
 import ./money { Amount, SignedAmount }
-import ./protocol { Answer, Reference, Request }
+import ./protocol { Answer, Draw, Reference, Request }
 import ./receipt
 import ./refund { Terms }
 import ./rules {
@@ -106,7 +106,7 @@ pub fn Till.take_card(edit self, card: Card, share: Amount?) {
 
   // No other card is asked, and no other amount.
   claim before Link.ask(_, request) {
-    if request is :authorize(_, asked, sum) {
+    if request is :authorize(_, asked, sum) | :refund(_, Draw { card: asked, amount: sum, .. }) {
       asked == card and sum == (share else (old @saved.book).sales.last()?.due)
     }
   }
