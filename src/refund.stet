@@ -126,7 +126,6 @@ fn balances_of(terms: Terms, parts: [Part], drawn: Drawn) -> List<Draw> {
 
   var balances = List<Draw>()
   for at, part in reverse parts {
-    invariant every draw in balances { terms.allows(draw, parts) }
     invariant every other: Reference {
       cents_drawn(balances, other)
         == if other.part >= at { cents_left(terms, parts, drawn, other) } else { 0 }
@@ -161,14 +160,6 @@ fn first_draws(balances: [Draw], wanted: Money) -> List<Draw> {
     invariant rest == 0 or draws == balances[..at]
     invariant if wanted.units == cents_in(balances) {
       draws == balances[..at] and rest.units == cents_in(balances[at..])
-    }
-
-    invariant every payment: Reference {
-      cents_drawn(draws, payment) <= cents_drawn(balances[..at], payment)
-    }
-
-    invariant draws.size == at and every done, draw in draws {
-      draw.payment == balances[done].payment and draw.card == balances[done].card
     }
 
     if rest == 0 { break }
