@@ -43,6 +43,7 @@ Start again, make a sale that goes well, and close the day:
 | `card NAME [AMOUNT]` | Asks a card for that amount, or for all that's due |
 | `resume` | Ends a pause, and prints what's due on the open bill |
 | `abandon` | Cancels the open bill |
+| `refund SALE [NAME] [AMOUNT]` | Gives money back to the cards that paid a sale, of any day |
 | `close` | Compares the day with the processor's, lists any differences, and starts the next day |
 
 If a `sale` line is refused while a bill is open, that bill is paused: every card is refused until
@@ -57,8 +58,9 @@ close tries again. Other differences are only listed.
 code 137 as it's about to save that stage: try `approved`, `confirmed` and `printed` for the three
 decisions. Killing it works too.
 
-It exits with 0 if all went well; 1 if a line was refused, a sale is still in doubt or a close found
-differences; 2 for a wrong command line; and 3 if it couldn't use its journal, input or output.
+It exits with 0 if all went well; 1 if a line was refused, a sale or a refund is still in doubt or a
+close found differences; 2 for a wrong command line; and 3 if it couldn't use its journal, input or
+output.
 
 | A restart finds | It decides to |
 |-|-|
@@ -76,25 +78,57 @@ The stand-in approves every card but these:
 | `silent` | It's approved, but no answer is sent |
 | `late` | It's approved, but the answer comes after the till has given up |
 | `stubborn` | As for `silent`, and the first three reversals are ignored |
+| `refund-declined`, `refund-lost` and so on | It pays normally, and acts like its namesake when it's refunded |
+
+## Refunds
+If ann paid 10.00 of sale 1-1, and then bob paid 20.00, `refund 1-1 25` prints:
+
+    refund 1-2: 25.00 of sale 1-1
+    1-2-1 bob -20.00: approved
+    1-2-2 ann -5.00: approved
+    1-2-1 bob -20.00: confirmed
+    1-2-2 ann -5.00: confirmed
+    --------------------------------
+    REFUND 1-2 OF 1-1
+    bob                       -20.00
+    ann                        -5.00
+    TOTAL                     -25.00
+    --------------------------------
+
+It draws on what's left of the latest payment first. With NAME, only that card's payments count.
+Without AMOUNT, it's all that's left of them. It's refused while a bill is open, or while that sale
+or a refund of it is in doubt.
+
+If a part is declined or unanswered, the whole refund is canceled and reversed, and the money can be
+refunded later. Retries, restarts and copies of receipts are as for sales. A refund counts on the
+day when it's made, as in `till: 4.00 in 1 payment, less 25.00 in 2 refunds, net -21.00`.
+
+The stand-in keeps its own count, and declines a part that's for more than is left of its payment.
 
 ## Limits
 - The till can't know whether a hold that it has forgotten had paid a bill. A close reverses it
-  anyway, so after you restore an old journal, a customer may have a receipt and not be charged.
+  anyway, so after you restore an old journal, a customer may have a receipt and not be charged,
+  or not be refunded in full.
+- A till that has forgotten a refund thinks that too much is left. The stand-in declines that, so
+  give an AMOUNT to refund the rest.
 - A processor that hangs isn't replaced, so no card is approved and the day can't close. Restart the
   till.
 - Closed days are never trimmed, so the journals only grow, and each start replays them. The
-  stand-in does that while the first call waits, which takes about 0.15 s of the timeout for each
-  year of 1,000 sales a day. Raise `--timeout` if that gets close.
+  stand-in does that while the first call waits, which takes about 0.3 s of the timeout for each
+  year of 1,000 sales a day. Raise `--timeout` if that gets close. The till takes about as long, and
+  keeps each such year in about 80 MB of memory so that its sales can be refunded.
 
 ## What's proved
 The rules on the whole program are at the end of src/main.stet. `stet prove --list-claims` has all.
+A refund is kept as a sale is, so the rules on requests, reversals, restarts, receipts and closing
+cover refunds and their parts too.
 
 **Requests and answers**
 - A request for approval is only sent after the journal has accepted it, with the same day, sale,
   part, card and amount. It's sent once at most, and never by a later run.
 - Taking a card asks just that card, for the amount that was given, or else for all that's due.
-- A refused `sale` pauses any open bill, and no card is asked while it's paused. Only a `resume` or
-  an `abandon` line ends the pause.
+- A refused `sale` pauses any open bill, and no card is asked to pay while it's paused. Only a
+  `resume` or an `abandon` line ends the pause.
 - A line with no newline saves and sends nothing. Telling whether it had one is only tested.
 - A payment is only saved as approved, declined, confirmed or reversed when the processor's latest
   answer says that about that very payment. Only a reply with a call's own number answers it.
@@ -109,8 +143,21 @@ The rules on the whole program are at the end of src/main.stet. `stet prove --li
 - After a card or an `abandon`, each confirmation and reversal that the bill owes has been sent. Each
   round of retries sends at least the one whose turn it is. "Sent" means that the till tried to
   write it to the processor's pipe, or else couldn't start the processor.
-- Once the stand-in's accounts have money as taken, no reversal or other request gives it back.
+- Once the stand-in's accounts have a payment as taken, or a refund part as confirmed, no reversal
+  or other request undoes it.
 - A run never counts as having gone well while a sale is unfinished.
+
+**Refunds**
+- A refund only goes to cards that paid that sale, and with NAME, only to that card. It's for the
+  amount that was given, or else for all that the book has left.
+- In the till's book, a payment's refunds over all days never add up to more than it paid, leaving
+  out those that were canceled.
+- In the stand-in's accounts, a payment's held and confirmed refunds never add up to more than was
+  taken in it, whatever it's sent. So that holds for a till that was restored from a backup too.
+- A refund ends either approved in full and with its receipt, or canceled. Either way, each
+  confirmation or reversal that it owes has been sent. It never asks to charge a card.
+- No refund begins while a bill is open, or while its sale or another refund of it is in doubt. One
+  that the book refuses saves and sends nothing.
 
 **Restarts**
 - The book in memory is just what a replay of the journal's events gives. A record that makes no
@@ -127,8 +174,9 @@ The rules on the whole program are at the end of src/main.stet. `stet prove --li
 **Closing**
 - The day can't close while a sale is open, in doubt or owed a receipt, nor until the report on that
   day's book and the processor's statement of that day has been written.
-- The till's statement is exactly its confirmed payments, and adds up to its paid bills. Each side's
-  printed total and count are those of the money that its statement has as taken.
+- The till's statement is exactly its confirmed payments and refund parts, which add up to its paid
+  bills and its given refunds. Each side's printed totals, counts and net are those of the money
+  that its statement has as taken and as refunded.
 - The report has an entry that names each payment on which the statements disagree, and no other.
 - The day can't close until the processor has acknowledged a reversal of each hold that the report
   lists and the till has nothing for. A close sends one for each, even if another goes unanswered.
@@ -143,13 +191,16 @@ These are only tested:
 - **Progress.** "After" and "once" above mean that the step ended without a failure or a panic. That
   a valid line is accepted, and that a round of retries comes every 5 seconds, is tested. The proofs
   also assume that replaying an event doesn't panic.
+- **A refund's details.** Drawing on the latest payment first, which reason a refusal gives, and the
+  minus signs on its lines and its receipt.
 - **The other end.** The pipes, the splitting of replies into lines, and the rest of the stand-in.
-- **The cashier's side.** Reading the card and the amount from a line, the progress lines, the
-  padding of a receipt, the wording of a difference's line, the order of a close's reversals,
+- **The cashier's side.** Reading the sale, the card and the amount from a line, the progress lines,
+  the padding of a receipt, the wording of a difference's line, the order of a close's reversals,
   `journal` and the exit codes.
 
 The tests compare receipts with charges, and the requests that the processor heard with those that
 the till saved, under simulated kills, power cuts and disk faults. They check that no reversal
 was heard for a card that paid. They also try a processor whose replies are wrong, misnumbered or
-garbled, journals restored from backups, and input that's cut off at each byte. The scripts use real
-kills, locks and a damaged journal.
+garbled, journals restored from backups, and input that's cut off at each byte. Refunds are
+compared with a plain model too. The scripts use real kills, locks, a damaged journal and a folder
+from before there were refunds.
