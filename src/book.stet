@@ -260,6 +260,7 @@ fn Book.refund_for(self, terms: Terms) -> Sale {
       and sale.refund is none
       and sale.due == 0
       and not sale.is_in_doubt()
+      and result.draws() == plan(terms, sale.parts, @drawn)
       and every draw in result.draws() { terms.allows(draw, sale.parts) }
   }
 
