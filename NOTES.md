@@ -1,22 +1,28 @@
 # Notes
 
 ## Open questions
-None.
+The ticket on `total` doesn't say what happens when the cards have already paid that much.
+- **Is it right to refuse a total below what they've paid?** Taking it would break rule 4, since the
+  approved cards stay on the bill. So it's refused, as in `10.00 is already paid`, which pauses the
+  bill. To charge less, abandon the bill, or finish it and refund the difference.
+- **Should a total of exactly what they've paid finish the bill?** It does, as a last card would:
+  the `total corrected` line is followed by the confirmations and the receipt, with no `0.00 due`.
 
 ## What must always hold
 1. The processor never hears of a payment that the till could forget: a request is on disk before
    it's sent, and it's never sent twice.
 2. A card that got no answer isn't charged: its request is reversed until that's acknowledged.
 3. Nobody pays toward an abandoned bill: every part that may have been approved is reversed.
-4. A paid bill is charged exactly its total, and none of that is ever reversed, unless the journal
-   has lost it.
+4. A paid bill is charged exactly its latest total, and none of that is ever reversed, unless the
+   journal has lost it.
 5. Every paid bill gets a receipt, no other bill does, and any second receipt is marked as a copy.
 6. The day doesn't close while a sale or a refund is in doubt.
 7. Closing the day lists every payment on which the till and the processor disagree, and no other.
 8. The journal only says that a payment was approved, declined, confirmed or reversed if the
    processor said that about that very payment.
 9. A restart begins with exactly the book that the last run had saved.
-10. After a refused `sale`, no card is asked to pay the open bill until the cashier resumes it.
+10. After a refused `sale` or `total`, no card is asked to pay the open bill until the cashier
+    resumes it.
 11. The day never closes while a hold that its report lists, and that the till has nothing for,
     lacks an acknowledged reversal.
 12. A reversal never gives back money that was taken, and never undoes a confirmed refund.
@@ -25,13 +31,15 @@ None.
 14. A refund is given in full, with its receipt, or every part that may have been approved is
     reversed until that's acknowledged. Rules 1, 5, 7, 8 and 11 hold of refunds and their parts too.
 15. A refused `refund` line saves nothing, sends nothing and pauses nothing.
+16. A correction changes no bill but the open one, and asks no card for approval. A refused `total`
+    line saves nothing.
 
 ## Other rules
 - One bill is open at a time, and it's abandoned if the input ends.
 - A card that's declined or unanswered leaves the bill open for another. A late approval is ignored.
 - A reply that's garbled or of the wrong kind counts as no answer.
-- A sale is final once its last approval is saved. It gets its receipt even if the confirmation goes
-  unacknowledged.
+- A sale is final once the approval or the correction that leaves nothing due is saved. It gets its
+  receipt even if the confirmation goes unacknowledged.
 - In a `refund` line, a lone word after SALE is a NAME if it begins with a letter, and otherwise an
   AMOUNT. A SALE that can't be a sale's number, such as `1`, `1-0` or `1-1-1`, is malformed.
 - With NAME, `only 5.00 is left to refund` counts just that card's payments.
@@ -41,7 +49,8 @@ None.
 - Unacknowledged reversals and confirmations are all sent again at each start and each close. In
   between, the till tries them in turn every 5 seconds. They don't stop new sales.
 - A refused line changes no bill, and the lines after it still run. Only one whose first word is
-  `sale` pauses the open bill. A pause doesn't hold up reversals, and isn't in the journal.
+  `sale` or `total` pauses the open bill. A pause doesn't hold up reversals, and isn't in the
+  journal.
 - A restart cancels a partly paid bill, and doesn't let the cashier finish it.
 - A day with differences closes, except as in rule 11.
 - The day stays open if the processor doesn't send its totals.
