@@ -16,6 +16,7 @@ pub Event is Bytes { is_saved = true }
 // The kinds of event, as the user names them.
 pub type Stage =
   | began
+  | corrected
   | requested
   | approved
   | declined
@@ -30,6 +31,7 @@ pub type Stage =
 pub table stage_of(event: Event) -> Stage {
   :began(_)                     => :began
   :began_refund(_)              => :began
+  :stepped(_, :corrected(_))    => :corrected
   :stepped(_, :requested(_, _)) => :requested
   :stepped(_, :approved(_))     => :approved
   :stepped(_, :declined(_))     => :declined

@@ -79,3 +79,9 @@ test "a sale can't be refunded until every card's fate is agreed" {
   book.follow([each(:reversed(0), :confirmed(1))])
   expect book.apply(all_of_first) fails Unfinished { kind: :sale, name: "1-1", is_open: false }
 }
+
+test "a refund's total can't be corrected" {
+  var book = after_split_bill()
+  book.apply(all_of_first)
+  expect book.follow([:corrected(each(4, 5, 6))]) fails Refusal.out_of_order
+}

@@ -20,6 +20,7 @@ fn subject(book: Book, event: Event) -> Text {
       :requested(_, _) => book.describe(book.reference(at, book.sales[at].parts.size - 1))
       :approved(part) | :declined(part) | :unanswered(part) | :confirmed(part) | :reversed(part) =>
         book.describe(book.reference(at, part))
+      :corrected(total) => "{book.title(at)} {total}"
       :abandoned | :printing | :printed => book.title(at)
     }
     :closed => "day {book.day - 1}"

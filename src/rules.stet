@@ -61,7 +61,7 @@ pub spec fn matches_answer(day: Size, sale: Size, step: Step) -> Bool {
       and not last Link.ask returned some(:approved | :declined)
     :confirmed(part) => was_just_acknowledged(Reference { day, sale, part }, :confirm)
     :reversed(part) => was_just_acknowledged(Reference { day, sale, part }, :reverse)
-    :requested(_, _) | :abandoned | :printing | :printed => true
+    :requested(_, _) | :corrected(_) | :abandoned | :printing | :printed => true
   }
 }
 

@@ -47,18 +47,20 @@ pub type Step =
   | abandoned
   | printing
   | printed
+  | corrected(total: Amount)
 
 pub Step is Bytes
 
 // A message that the processor can't refuse, and that's repeated until it's acknowledged.
 pub type Advice = confirm | reverse
 
-pub type Refusal = more_than_due(Money) | out_of_order
+pub type Refusal = more_than_due(Money) | less_than_paid(Money) | out_of_order
 
 pub Refusal is Shown {
   fn text(self) -> LogLine {
     match self {
       :more_than_due(due) => "only {due} is due"
+      :less_than_paid(paid) => "{paid} is already paid"
       :out_of_order => "the sale isn't at that stage"
     }
   }
@@ -139,7 +141,8 @@ fn Sale.is_ready_for(self, step: Step) -> Bool {
   match step {
     :requested(card, amount) if @refund is not none =>
       @next_draw() is some(draw) and draw.card == card and draw.amount == amount
-    :requested(_, _) => @stage is :open and @parts.last()?.stage != :requested
+    :corrected(_) if @refund is not none => false
+    :requested(_, _) | :corrected(_) => @stage is :open and @parts.last()?.stage != :requested
     :approved(at) | :declined(at) | :unanswered(at) => @has_part_in(at, :requested)
     :confirmed(at) => @stage.is_paid and @has_part_in(at, :approved)
     :reversed(at) => @has_part_in(at, :reversing)
@@ -153,9 +156,10 @@ fn Sale.is_ready_for(self, step: Step) -> Bool {
 pub fn Sale.apply(edit self, step: Step) {
   claim if fails { self == old self }
 
-  // No card is forgotten, and no amount changes.
-  claim @total == old @total and @refund == old @refund and @parts.size >= old @parts.size
+  // No card is forgotten, and no amount changes but a total that's corrected.
+  claim @refund == old @refund and @parts.size >= old @parts.size
   claim every at, was in old @parts { @parts[at].amount == was.amount }
+  claim @total == if succeeds and step is :corrected(total) { total } else { old @total }
 
   // A request with no answer is reversed, and only an acknowledgment ends that.
   claim if succeeds and step is :unanswered(at) { @parts[at].stage is :reversing }
@@ -212,6 +216,13 @@ pub fn Sale.apply(edit self, step: Step) {
     }
     :printing => @stage = :printing
     :printed => @stage = :printed
+    :corrected(total) => {
+      paid = @total - @due
+      if total < paid { fail Refusal.less_than_paid(paid) }
+      @total = total
+      @due = total - paid
+      if @due == 0 { @stage = :paid }
+    }
   }
 }
 

@@ -64,6 +64,22 @@ test "a card can't pay more than is due" {
   ]) fails :more_than_due(_)
 }
 
+test "a total can come down to what the approved cards have paid, which pays the bill" {
+  var sale = sale_after([:requested("ann", 10), :approved(0), :requested("bob", 5), :unanswered(1)])
+  expect sale.apply(:corrected(9.99)) fails :less_than_paid(_)
+  sale.apply(:corrected(10.01))
+  expect sale.due == 0.01 and sale.advices() == [none, :reverse]
+  sale.apply(:corrected(10))
+  expect sale.stage is :paid and sale.advices() == [:confirm, :reverse]
+}
+
+test "a bill can't be corrected while a card is being asked, or once it's paid or canceled" {
+  var sale = sale_after([:requested("ann", 30)])
+  expect sale.apply(:corrected(20)) fails :out_of_order
+  sale.apply(each(:approved(0), :abandoned))
+  expect sale.apply(:corrected(40)) fails :out_of_order
+}
+
 test "a card's name isn't a number, and has no odd characters" {
   expect is_card_name("visa-4")
   expect not is_card_name(each("", "4111111111111111", "a b", "a\n", "-a"))

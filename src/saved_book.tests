@@ -25,6 +25,8 @@ fn candidates(book: Book) -> List<Event> {
     var steps: List<Step> = [
       :requested("ann", 1),
       :requested("bob", 2),
+      :corrected(1),
+      :corrected(3),
       :abandoned,
       :printing,
       :printed,
