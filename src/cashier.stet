@@ -16,13 +16,14 @@ const byte_order_mark = "\u{feff}"
 type Order =
   | sale(total: Amount)
   | card(Card, share: Amount?)
+  | total(Amount)
   | resume
   | abandon
   | refund(Terms)
   | close
 
 table Typo  | message: LogLine {
-  command   | "expected sale AMOUNT, card NAME [AMOUNT], resume, abandon, refund SALE [NAME] [AMOUNT] or close"
+  command   | "expected sale AMOUNT, card NAME [AMOUNT], total AMOUNT, resume, abandon, refund SALE [NAME] [AMOUNT] or close"
   amount    | "expected an amount above zero, such as 12.50"
   card      | "expected a card's name: a letter, and then letters, digits or dashes"
   sale      | "expected a sale's number, such as 1-2"
@@ -44,6 +45,7 @@ fn parse_order(line: Str) -> Order {
     ["sale", total] => :sale(parse_amount(total))
     ["card", name] => :card(parse_card(name), none)
     ["card", name, share] => :card(parse_card(name), parse_amount(share))
+    ["total", total] => :total(parse_amount(total))
     ["resume"] => :resume
     ["abandon"] => :abandon
     ["refund", sale] => :refund(Terms { of: parse_sale(sale) })
@@ -87,18 +89,20 @@ fn obey(edit till: Till, line: Str) -> LogLine? {
     match parse_order(line) {
       :sale(total) => till.begin_sale(total)
       :card(card, share) => till.take_card(card, share)
+      :total(total) => till.correct_total(total)
       :resume => till.resume()
       :abandon => till.abandon_sale()
       :refund(terms) => till.refund(terms)
       :close => if not till.close_day() { return "the day closed with differences" }
     }
   } catch e {
-    // The cards that follow were meant for the new sale, so they mustn't pay the one that's open.
-    if line.words().first() == "sale" { till.pause() }
+    // The cards that follow were meant for a new sale or total, so they mustn't pay the old one.
+    if line.words().first() is some("sale" | "total") { till.pause() }
     return match e {
       Typo(typo) => typo.message
       Obstacle(obstacle) => obstacle.message
-      Refusal(:more_than_due(_)) | Unfinished(_) | Paused(_) | Denial(_) => "{e}"
+      Refusal(:more_than_due(_) | :less_than_paid(_)) | Unfinished(_) | Paused(_) | Denial(_) =>
+        "{e}"
       else => fail e
     }
   }

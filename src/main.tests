@@ -228,7 +228,7 @@ test "a line that's refused changes no bill, and the till goes on" with scenario
       till: line 4: sale 1-1 is still open
       till: line 6: expected a card's name: a letter, and then letters, digits or dashes
       till: line 7: only 5.00 is due
-      till: line 8: expected sale AMOUNT, card NAME [AMOUNT], resume, abandon, refund SALE [NAME] [AMOUNT] or close
+      till: line 8: expected sale AMOUNT, card NAME [AMOUNT], total AMOUNT, resume, abandon, refund SALE [NAME] [AMOUNT] or close
       till: line 10: no sale is open
       """
   })
@@ -1475,4 +1475,238 @@ test "refunds match a model that hands back one coin at a time" (first: Payments
       == confirmed.join("\n")
     expect result.stderr.lines().map(line => line.words().list()[2]).join("") == complaints
   })
+}
+
+test "later cards, the receipt and refunds go by the latest total" with scenarios {
+  with_shop(() => {
+    first = run_till(
+      "sale 30; card ann 10; total 45; card bob; sale 125; card declined;"
+        + "total 12.5; total 12.50; card cat 13; card cat; close"
+    )
+    expect first.stdout.trim() == """
+      sale 1-1: 30.00 due
+      1-1-1 ann 10.00: approved
+      sale 1-1: 20.00 due
+      sale 1-1: total corrected from 30.00 to 45.00
+      sale 1-1: 35.00 due
+      1-1-2 bob 35.00: approved
+      1-1-1 ann 10.00: confirmed
+      1-1-2 bob 35.00: confirmed
+      --------------------------------
+      RECEIPT 1-1
+      ann                        10.00
+      bob                        35.00
+      TOTAL                      45.00
+      --------------------------------
+      sale 1-2: 125.00 due
+      1-2-1 declined 125.00: declined
+      sale 1-2: 125.00 due
+      sale 1-2: total corrected from 125.00 to 12.50
+      sale 1-2: 12.50 due
+      sale 1-2: total corrected from 12.50 to 12.50
+      sale 1-2: 12.50 due
+      1-2-2 cat 12.50: approved
+      1-2-2 cat 12.50: confirmed
+      --------------------------------
+      RECEIPT 1-2
+      cat                        12.50
+      TOTAL                      12.50
+      --------------------------------
+      totals for day 1
+        till: 57.50 in 3 payments
+        processor: 57.50 in 3 payments
+      0 differences
+      day 1 closed
+      """
+    expect first.exit_code == 1
+    expect first.stderr.lines() == ["till: line 9: only 12.50 is due"]
+
+    second = run_till("total 50; refund 1-2 13; refund 1-1")
+    expect second.stdout.trim() == """
+      refund 2-1: 45.00 of sale 1-1
+      2-1-1 bob -35.00: approved
+      2-1-2 ann -10.00: approved
+      2-1-1 bob -35.00: confirmed
+      2-1-2 ann -10.00: confirmed
+      --------------------------------
+      REFUND 2-1 OF 1-1
+      bob                       -35.00
+      ann                       -10.00
+      TOTAL                     -45.00
+      --------------------------------
+      """
+    expect second.exit_code == 1
+    expect second.stderr.lines()
+      == ["till: line 1: no sale is open", "till: line 2: only 12.50 is left to refund"]
+  })
+}
+
+test "a refused total pauses the bill, and a good one doesn't resume it" with scenarios {
+  with_shop(() => {
+    result =
+      run_till("sale 50; card ann 20; total 40,00; card bob; total 40; resume; total 40; card bob")
+    expect result.stdout.trim() == """
+      sale 1-1: 50.00 due
+      1-1-1 ann 20.00: approved
+      sale 1-1: 30.00 due
+      sale 1-1: 30.00 due
+      sale 1-1: total corrected from 50.00 to 40.00
+      sale 1-1: 20.00 due
+      1-1-2 bob 20.00: approved
+      1-1-1 ann 20.00: confirmed
+      1-1-2 bob 20.00: confirmed
+      --------------------------------
+      RECEIPT 1-1
+      ann                        20.00
+      bob                        20.00
+      TOTAL                      40.00
+      --------------------------------
+      """
+    expect result.exit_code == 1
+    expect result.stderr.lines() == [
+      "till: line 3: expected an amount above zero, such as 12.50",
+      "till: line 4: sale 1-1 is paused: resume or abandon it",
+      "till: line 5: sale 1-1 is paused: resume or abandon it",
+    ]
+  })
+}
+
+test "a restart goes by the corrections that were saved, as the journal shows" with scenarios {
+  with_shop(() => {
+    first = run_till("sale 20; card ann 5; total 25; total 18; card bob", "--cut-before confirmed")
+    expect first.stdout.trim() == """
+      sale 1-1: 20.00 due
+      1-1-1 ann 5.00: approved
+      sale 1-1: 15.00 due
+      sale 1-1: total corrected from 20.00 to 25.00
+      sale 1-1: 20.00 due
+      sale 1-1: total corrected from 25.00 to 18.00
+      sale 1-1: 13.00 due
+      1-1-2 bob 13.00: approved
+      """
+    expect first.exit_code == 137 and first.stderr == ""
+
+    second = run_till("sale 8; card cat 3; total 9", "--cut-before corrected")
+    expect second.stdout.trim() == """
+      sale 1-1: left unfinished, decided to confirm
+      1-1-1 ann 5.00: confirmed
+      1-1-2 bob 13.00: confirmed
+      --------------------------------
+      RECEIPT 1-1
+      ann                         5.00
+      bob                        13.00
+      TOTAL                      18.00
+      --------------------------------
+      sale 1-2: 8.00 due
+      1-2-1 cat 3.00: approved
+      sale 1-2: 5.00 due
+      """
+    expect second.exit_code == 137 and second.stderr == ""
+
+    third = run_till("sale 6; card dan 2; total 7; abandon; close")
+    expect third.stdout.trim() == """
+      sale 1-2: left unfinished, decided to cancel
+      sale 1-2: canceled
+      1-2-1 cat 3.00: reversed
+      sale 1-3: 6.00 due
+      1-3-1 dan 2.00: approved
+      sale 1-3: 4.00 due
+      sale 1-3: total corrected from 6.00 to 7.00
+      sale 1-3: 5.00 due
+      sale 1-3: canceled
+      1-3-1 dan 2.00: reversed
+      totals for day 1
+        till: 18.00 in 2 payments
+        processor: 18.00 in 2 payments
+      0 differences
+      day 1 closed
+      """
+    expect third.exit_code == 0 and third.stderr == ""
+
+    journal = run_command("journal shop")
+    expect journal.exit_code == 0
+    expect journal.stdout.trim() == """
+      began      sale 1-1 20.00
+      requested  1-1-1 ann 5.00
+      approved   1-1-1 ann 5.00
+      corrected  sale 1-1 25.00
+      corrected  sale 1-1 18.00
+      requested  1-1-2 bob 13.00
+      approved   1-1-2 bob 13.00
+      confirmed  1-1-1 ann 5.00
+      confirmed  1-1-2 bob 13.00
+      printing   sale 1-1
+      printed    sale 1-1
+      began      sale 1-2 8.00
+      requested  1-2-1 cat 3.00
+      approved   1-2-1 cat 3.00
+      abandoned  sale 1-2
+      reversed   1-2-1 cat 3.00
+      began      sale 1-3 6.00
+      requested  1-3-1 dan 2.00
+      approved   1-3-1 dan 2.00
+      corrected  sale 1-3 7.00
+      abandoned  sale 1-3
+      reversed   1-3-1 dan 2.00
+      closed     day 1
+      """
+  })
+}
+
+test "a total of just what's been paid finishes the sale" with scenarios {
+  with_shop(() => {
+    result = run_till("sale 30; card ann 10; card declined 3; card bob 5; total 15; close")
+    expect result.stdout.cut_text("15.00 due\n").1?.trim() == """
+      sale 1-1: total corrected from 30.00 to 15.00
+      1-1-1 ann 10.00: confirmed
+      1-1-3 bob 5.00: confirmed
+      --------------------------------
+      RECEIPT 1-1
+      ann                        10.00
+      bob                         5.00
+      TOTAL                      15.00
+      --------------------------------
+      totals for day 1
+        till: 15.00 in 2 payments
+        processor: 15.00 in 2 payments
+      0 differences
+      day 1 closed
+      """
+    expect result.exit_code == 0 and result.stderr == ""
+  })
+}
+
+test "a total that's malformed or below what's been paid saves nothing, and pauses" with scenarios {
+  (line, complaint, while_paused) = each(
+    ("total", "expected sale AMOUNT", "expected sale AMOUNT"),
+    (" total\t40 dollars", "expected sale AMOUNT", "expected sale AMOUNT"),
+    ("total 0", "expected an amount", "expected an amount"),
+    ("total 92233720368547758.08", "expected an amount", "expected an amount"),
+    ("total 9.99", "10.00 is already paid", "sale 1-1 is paused"),
+  )
+
+  (result, stages) = outcome_of("sale 30\ncard ann 10\n{line}\ncard bob\n{line}\n")
+  expect result.exit_code == 1 and stages == "began requested approved abandoned reversed"
+  expect result.stderr.starts_with("till: line 3: {complaint}")
+  expect result.stderr.contains("till: line 4: sale 1-1 is paused")
+  expect result.stderr.contains("till: line 5: {while_paused}")
+}
+
+test "a total that was cut off doesn't finish the sale" with scenarios {
+  (result, stages) = outcome_of("sale 30\ncard ann 10\ntotal 10")
+  expect result.stderr == "till: line 3: the line has no newline, so it may be cut short\n"
+  expect stages == "began requested approved abandoned reversed"
+}
+
+test "a correction that leaves something due sends nothing, though a reversal is owed"
+    with scenarios {
+  with_processor(
+    _ => "",
+    () => {
+      result = run_till("sale 5; card ann; total 3", "--timeout 10ms --cut-before abandoned")
+      expect result.stdout.ends_with("total corrected from 5.00 to 3.00\nsale 1-1: 3.00 due\n")
+      expect requests_heard()
+        == [:authorize(first_payment, "ann", 5), :advise(first_payment, :reverse)]
+    },
+  )
 }

@@ -90,7 +90,16 @@ pub fn Till.begin_sale(edit self, total: Amount) {
   @show_due(@open_sale())
 }
 
-// Keeps any open bill from taking cards, until it's resumed.
+// Sets the open bill's total. If its cards have paid just that much, this finishes the sale.
+pub fn Till.correct_total(edit self, total: Amount) {
+  at = @unpaused_sale()
+  previous = @saved.book.sales[at].total
+  @saved.record(:stepped(at, :corrected(total)))
+  @show_sale(at, "total corrected from {previous} to {total}")
+  if @saved.book.sales[at].stage.is_paid { @settle(at) } else { @show_due(at) }
+}
+
+// Keeps any open bill from taking cards or corrections, until it's resumed.
 pub fn Till.pause(edit self) uses nothing {
   if @saved.book.open_sale() is not none { @is_paused = true }
 }
@@ -115,8 +124,7 @@ pub fn Till.take_card(edit self, card: Card, share: Amount?) {
     fails and SavedBook.record never called and Link.ask never called
   }
 
-  at = @open_sale()
-  if @is_paused { fail Paused { name: @saved.book.sale_name(at) } }
+  at = @unpaused_sale()
   amount: Amount = share else @saved.book.sales[at].due
   @request_approval(at, card, amount)
   @settle(at)
@@ -252,6 +260,12 @@ pub fn Till.shut_down(edit self) -> Bool {
 }
 
 fn Till.open_sale(self) -> Size { @saved.book.open_sale() else fail Obstacle.no_open_sale }
+
+fn Till.unpaused_sale(self) -> Size {
+  at = @open_sale()
+  if @is_paused { fail Paused { name: @saved.book.sale_name(at) } }
+  at
+}
 
 fn Till.request_approval(edit self, at: Size, card: Card, amount: Amount) {
   proved require at < @saved.book.sales.size
