@@ -1710,3 +1710,65 @@ test "a correction that leaves something due sends nothing, though a reversal is
     },
   )
 }
+
+test "whatever fails, a corrected bill is charged its latest total, or not at all" with scenarios {
+  survives_faults(each("sale 3; card ann 2; total 5; card bob", "sale 9; card ann 5; total 5"))
+}
+
+test "a bill that a correction paid stands just when that was saved before the power cut"
+    with scenarios {
+  stage = each(Stage.corrected, :confirmed, :printing, :printed)
+  with_shop(() => {
+    cut = run_till("sale 9; card ann 5; card stubborn; total 5", "--cut-before {stage.name}")
+    expect cut.exit_code == 137
+    main_host().power_loss()
+    expect audit(cut.stdout, 1, 5).has(0) == (stage is not :corrected)
+  })
+}
+
+type Move = sale | card(Dollars) | total(Dollars) | bad_total | resume | abandon
+type Moves = List<Move> where it.size <= 30
+
+test "corrections match a model that only counts what's been paid" (moves: Moves) with scenarios {
+  var is_open = true, is_paused = false, total = 4, paid = 2
+  var lines: List<Text> = ["sale 4", "card ann 2"], refused = List<Text>(), takings = 0
+  for move in moves {
+    (line, is_accepted) = match move {
+      :sale => ("sale 4", not is_open)
+      :card(dollars) =>
+        ("card ann {dollars}", is_open and not is_paused and paid + dollars <= total)
+      :total(dollars) => ("total {dollars}", is_open and not is_paused and paid <= dollars)
+      :bad_total => ("total 3,00", false)
+      :resume => ("resume", is_open)
+      :abandon => ("abandon", is_open)
+    }
+
+    lines.push(line)
+    if not is_accepted {
+      refused.push("{lines.size}:")
+      if move is :sale | :total(_) | :bad_total { is_paused = true }
+      continue
+    }
+
+    is_paused = false
+    match move {
+      :sale => {
+        total = 4
+        paid = 0
+      }
+      :card(dollars) => paid += dollars
+      :total(dollars) => total = dollars
+      :bad_total | :resume | :abandon => {}
+    }
+
+    is_open = paid < total and move is not :abandon
+    if paid == total { takings += total }
+  }
+
+  with_shop(() => {
+    result = run_till(lines.join(";"))
+    expect result.stderr.lines().map(line => "{line.words().list()[2]}") == refused
+    close = run_till("close")
+    expect close.exit_code == 0 and close.stdout.contains("processor: {takings}.00 in")
+  })
+}
