@@ -1,6 +1,7 @@
 // Reads the cashier's commands from standard input, and passes them to the till.
 import io
 import tasks
+import server/wal
 import ./link { Link }
 import ./money { Amount }
 import ./refund { Denial, SaleId, Terms }
@@ -75,8 +76,13 @@ fn obey(edit till: Till, line: Str) -> LogLine? {
   // A line that may be cut short saves and sends nothing.
   claim if not line.ends_with("\n") { SavedBook.record never called and Link.ask never called }
 
-  // A refused `sale` pauses any open bill, and only the cashier's own word ends a pause.
-  claim if succeeds and result is not none and line.words().first() == "sale" {
+  // Nor does a refused `total`.
+  claim if succeeds and result is not none and line.words().first() == "total" {
+    wal.BlockingLog.append never called and Link.ask never called
+  }
+
+  // A refused `sale` or `total` pauses any open bill, and only the cashier's own word ends a pause.
+  claim if succeeds and result is not none and line.words().first() is some("sale" | "total") {
     till.is_paused or till.saved.book.open_sale() is none
   }
 

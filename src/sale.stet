@@ -188,6 +188,16 @@ pub fn Sale.apply(edit self, step: Step) {
     }
   }
 
+  // A correction keeps every card, and is only for an open bill that they haven't paid more than.
+  claim if step is :corrected(total) {
+    @parts == old @parts
+      and succeeds
+        == (old @stage is :open
+          and @refund is none
+          and not @has_part(:requested)
+          and @parts.sum(part => share(part)) <= total.units)
+  }
+
   // Paying and canceling are final, so the processor is never told one thing and then the other.
   claim if old @stage is :canceled { @stage is :canceled }
   claim if old @stage.is_paid {

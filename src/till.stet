@@ -92,6 +92,29 @@ pub fn Till.begin_sale(edit self, total: Amount) {
 
 // Sets the open bill's total. If its cards have paid just that much, this finishes the sale.
 pub fn Till.correct_total(edit self, total: Amount) {
+  // It changes no bill but the open one, and asks no card for approval.
+  claim if (old @saved.book).open_sale() is some(open) and not old @is_paused {
+    @saved.book.matches_except(old @saved.book, open)
+  } else {
+    fails and identical(@saved.book, old @saved.book) and SavedBook.record never called
+  }
+
+  claim before Link.ask(_, request) { request is :advise(_, _) }
+
+  // A refusal saves and sends nothing.
+  claim if fails and not (fails error.Error or fails io.Error) {
+    wal.BlockingLog.append never called and Link.ask never called
+  }
+
+  // The bill has the new total. If that pays it, its receipt is out and its confirmations are sent.
+  claim if succeeds {
+    @saved.book.sales.last()?.total == total
+      and if @saved.book.open_sale() is none {
+        has_settled(@saved.book, @saved.book.sales.size - 1)
+          and @saved.book.sales.last()?.stage == :printed
+      }
+  }
+
   at = @unpaused_sale()
   previous = @saved.book.sales[at].total
   @saved.record(:stepped(at, :corrected(total)))
@@ -315,6 +338,8 @@ fn Till.cancel(edit self, at: Size) {
 fn Till.settle(edit self, at: Size) {
   claim @saved.book.matches_except(old @saved.book, at)
   claim before Link.ask(_, request) { request is :advise(_, _) }
+  claim succeeds or fails error.Error or fails io.Error
+  claim @saved.book.sales.get(at)?.total == (old @saved.book).sales.get(at)?.total
   claim if succeeds { has_settled(@saved.book, at) }
   claim if succeeds {
     was = (old @saved.book).sales[at].stage
@@ -330,6 +355,7 @@ fn Till.settle(edit self, at: Size) {
     invariant every later in turn..owed.size { @saved.book.owes(owed[later].0, owed[later].1) }
     invariant @saved.book.matches_except(old @saved.book, at)
     invariant @saved.book.sales[at].stage == (old @saved.book).sales[at].stage
+    invariant @saved.book.sales[at].total == (old @saved.book).sales[at].total
     invariant every done in 0..turn { was_sent(owed[done].0, owed[done].1) }
     invariant every other: Reference {
       every kind: Advice {
@@ -354,6 +380,7 @@ fn Till.advise(edit self, reference: Reference, advice: Advice) -> Bool {
   claim was_sent(reference, advice)
   claim @saved.book.matches_except(old @saved.book, reference.sale)
   claim @saved.book.sales[reference.sale].stage == (old @saved.book).sales[reference.sale].stage
+  claim @saved.book.sales[reference.sale].total == (old @saved.book).sales[reference.sale].total
   claim if succeeds {
     every other: Reference {
       every kind: Advice {
@@ -416,6 +443,7 @@ fn Till.ask(edit self, request: Request) -> Answer? {
 fn Till.print_receipt(edit self, at: Size) {
   claim @saved.book.matches_except(old @saved.book, at)
   claim @saved.book.sales[at].parts == (old @saved.book).sales[at].parts
+  claim @saved.book.sales[at].total == (old @saved.book).sales[at].total
   claim if succeeds { @saved.book.sales[at].stage is :printed }
 
   // One receipt comes out, and only for a bill that's paid.
