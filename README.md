@@ -41,14 +41,16 @@ Start again, make a sale that goes well, and close the day:
 |-|-|
 | `sale AMOUNT` | Opens a bill |
 | `card NAME [AMOUNT]` | Asks a card for that amount, or for all that's due |
+| `total AMOUNT` | Sets the open bill's total, up or down |
 | `resume` | Ends a pause, and prints what's due on the open bill |
 | `abandon` | Cancels the open bill |
 | `refund SALE [NAME] [AMOUNT]` | Gives money back to the cards that paid a sale, of any day |
 | `close` | Compares the day with the processor's, lists any differences, and starts the next day |
 
-If a `sale` line is refused while a bill is open, that bill is paused: every card is refused until
-you `resume` or `abandon` it. That keeps the next customer from paying it by mistake. A last
-line with no newline is refused too, unless it's blank, since it may have been cut short.
+If a `sale` or `total` line is refused while a bill is open, that bill is paused: every card and
+`total` is refused until you `resume` or `abandon` it. That keeps the next card from paying the wrong
+bill or the old amount. A last line with no newline is refused too, unless it's blank, since it may
+have been cut short.
 
 After its report, a close sends one reversal for each payment that it listed as `till has nothing,
 processor holds`. Unless all are acknowledged, the close is refused: sales can go on, and the next
@@ -79,6 +81,18 @@ The stand-in approves every card but these:
 | `late` | It's approved, but the answer comes after the till has given up |
 | `stubborn` | As for `silent`, and the first three reversals are ignored |
 | `refund-declined`, `refund-lost` and so on | It pays normally, and acts like its namesake when it's refunded |
+
+## Correcting a total
+If ann has paid 10.00 of 30.00, `total 45` prints:
+
+    sale 1-1: total corrected from 30.00 to 45.00
+    sale 1-1: 35.00 due
+
+Approved cards stay on the bill. Later cards, the receipt and refunds go by the latest total, and
+each correction is saved as the stage `corrected`.
+
+Here `total 10` would finish the sale, with its confirmation and receipt. Anything less is refused
+with `10.00 is already paid`. To charge less, abandon the bill, or finish it and refund the rest.
 
 ## Refunds
 If ann paid 10.00 of sale 1-1, and then bob paid 20.00, `refund 1-1 25` prints:
@@ -127,8 +141,8 @@ cover refunds and their parts too.
 - A request for approval is only sent after the journal has accepted it, with the same day, sale,
   part, card and amount. It's sent once at most, and never by a later run.
 - Taking a card asks just that card, for the amount that was given, or else for all that's due.
-- A refused `sale` pauses any open bill, and no card is asked to pay while it's paused. Only a
-  `resume` or an `abandon` line ends the pause.
+- A refused `sale` or `total` pauses any open bill, and no card is asked to pay while it's paused.
+  Only a `resume` or an `abandon` line ends the pause.
 - A line with no newline saves and sends nothing. Telling whether it had one is only tested.
 - A payment is only saved as approved, declined, confirmed or reversed when the processor's latest
   answer says that about that very payment. Only a reply with a call's own number answers it.
@@ -146,6 +160,14 @@ cover refunds and their parts too.
 - Once the stand-in's accounts have a payment as taken, or a refund part as confirmed, no reversal
   or other request undoes it.
 - A run never counts as having gone well while a sale is unfinished.
+
+**Corrections**
+- A correction changes no bill but the open one, and none during a pause. It asks no card for
+  approval.
+- It sets the total to the amount that was given, which can't be less than the approved cards have
+  paid, and keeps every card. If that pays the bill, its confirmations are sent and its receipt is
+  printed.
+- A refused `total` line saves and sends nothing.
 
 **Refunds**
 - A refund only goes to cards that paid that sale, and with NAME, only to that card. It's for the
@@ -195,12 +217,12 @@ These are only tested:
   minus signs on its lines and its receipt.
 - **The other end.** The pipes, the splitting of replies into lines, and the rest of the stand-in.
 - **The cashier's side.** Reading the sale, the card and the amount from a line, the progress lines,
-  the padding of a receipt, the wording of a difference's line, the order of a close's reversals,
-  `journal` and the exit codes.
+  which reason a refused `total` gives, the padding of a receipt, the wording of a difference's
+  line, the order of a close's reversals, `journal` and the exit codes.
 
 The tests compare receipts with charges, and the requests that the processor heard with those that
 the till saved, under simulated kills, power cuts and disk faults. They check that no reversal
 was heard for a card that paid. They also try a processor whose replies are wrong, misnumbered or
-garbled, journals restored from backups, and input that's cut off at each byte. Refunds are
-compared with a plain model too. The scripts use real kills, locks, a damaged journal and a folder
-from before there were refunds.
+garbled, journals restored from backups, and input that's cut off at each byte. Refunds and
+corrections are compared with plain models too. The scripts use real kills, locks, a damaged journal
+and a folder from before there were refunds.
