@@ -137,21 +137,27 @@ The rules on the whole program are at the end of src/main.stet. `stet prove --li
 A refund is kept as a sale is, so the rules on requests, reversals, restarts, receipts and closing
 cover refunds and their parts too.
 
+The *book* is the till's own record of its sales, which it rebuilds from its journal. A *part* is one
+card's share of a bill or a refund. A *hold* is money that's approved, but not yet taken or given
+back. A *statement* is one side's list of a day's payments and refunds.
+
 **Requests and answers**
 - A request for approval is only sent after the journal has accepted it, with the same day, sale,
   part, card and amount. It's sent once at most, and never by a later run.
 - Taking a card asks just that card, for the amount that was given, or else for all that's due.
-- A refused `sale` or `total` pauses any open bill, and no card is asked to pay while it's paused.
-  Only a `resume` or an `abandon` line ends the pause.
+- A refused line whose first word is exactly `sale` or `total` pauses any open bill, and no card is
+  asked to pay while it's paused. Only a `resume` or an `abandon` line ends the pause.
 - A line with no newline saves and sends nothing. Telling whether it had one is only tested.
-- A payment is only saved as approved, declined, confirmed or reversed when the processor's latest
-  answer says that about that very payment. Only a reply with a call's own number answers it.
+- A payment is only saved as approved or declined when the processor has just said so about that
+  very payment. A reply to another call never counts.
+- It's only saved as confirmed or reversed when the processor has just acknowledged that message.
+  That doesn't prove that money moved: the stand-in acknowledges even a reversal that comes too late.
 - After a save fails, nothing more is saved or sent, and no receipt or report is printed.
 
 **Bills and reversals**
 - A bill counts as paid just when its approved cards add up to exactly its total. A confirmation is
-  only sent for a card that pays such a bill, and a reversal is never sent for one that's in the
-  day's book.
+  only sent for a card that pays such a bill. No reversal is sent for a payment that counts toward
+  one of today's paid bills.
 - Giving up on a request marks it for reversal, and abandoning a bill marks every part that may have
   been approved. Only its own acknowledgment ends a reversal.
 - After a card or an `abandon`, each confirmation and reversal that the bill owes has been sent. Each
@@ -175,27 +181,29 @@ cover refunds and their parts too.
 - In the till's book, a payment's refunds over all days never add up to more than it paid, leaving
   out those that were canceled.
 - In the stand-in's accounts, a payment's held and confirmed refunds never add up to more than was
-  taken in it, whatever it's sent. So that holds for a till that was restored from a backup too.
+  taken in it, whatever it's sent. So that still holds if you restore just the till's journal from a
+  backup. Restoring the whole folder makes the stand-in forget its later refunds too.
 - A refund ends either approved in full and with its receipt, or canceled. Either way, each
   confirmation or reversal that it owes has been sent. It never asks to charge a card.
 - No refund begins while a bill is open, or while its sale or another refund of it is in doubt. One
   that the book refuses saves and sends nothing.
 
 **Restarts**
-- The book in memory is just what a replay of the journal's events gives. A record that makes no
+- A running till and a restart get the same book from the same journal. A record that makes no
   sense stops the start.
-- A restart decides about each unfinished sale by the first row of its table above that fits. Once
-  it has carried that out, every paid bill has its receipt, every other is canceled, and all that's
-  still owed has been sent.
+- A restart decides about each unfinished sale by the first row that fits in the table "A restart
+  finds". Once it has carried that out, every paid bill has its receipt, every other is canceled,
+  and each confirmation or reversal that's still owed has been sent.
 
 **Receipts**
-- Only a paid bill gets a receipt, which has its own number, the cards that paid it and its total.
-  It only counts as printed once all of it has been written.
+- Only a paid bill gets a receipt, which has its own number, a line for each card that paid it, and
+  a line for its total. That those lines show the right amounts is only tested.
+- A receipt only counts as printed once all of it has been written.
 - A receipt is marked COPY just when its printing had begun before, so no bill gets two unmarked.
 
 **Closing**
-- The day can't close while a sale is open, in doubt or owed a receipt, nor until the report on that
-  day's book and the processor's statement of that day has been written.
+- The day can't close while a sale is open, in doubt or owed a receipt. Nor can it close until the
+  report has been printed that compares the two sides' statements of that day.
 - The till's statement is exactly its confirmed payments and refund parts, which add up to its paid
   bills and its given refunds. Each side's printed totals, counts and net are those of the money
   that its statement has as taken and as refunded.
@@ -213,12 +221,13 @@ These are only tested:
 - **Progress.** "After" and "once" above mean that the step ended without a failure or a panic. That
   a valid line is accepted, and that a round of retries comes every 5 seconds, is tested. The proofs
   also assume that replaying an event doesn't panic.
-- **A refund's details.** Drawing on the latest payment first, which reason a refusal gives, and the
-  minus signs on its lines and its receipt.
+- **A refund's details.** Drawing on the latest payment first, and which reason a refusal gives.
 - **The other end.** The pipes, the splitting of replies into lines, and the rest of the stand-in.
-- **The cashier's side.** Reading the sale, the card and the amount from a line, the progress lines,
-  which reason a refused `total` gives, the padding of a receipt, the wording of a difference's
-  line, the order of a close's reversals, `journal` and the exit codes.
+- **The cashier's side.** That the till acts on the command, sale, card and amount that were typed,
+  and so that a new bill has the total that was typed. "Given" above means after the line is read.
+- **What's shown.** The progress lines, which reason a refused `total` gives, the padding of a
+  receipt, the wording and amounts of a difference's line, the order of a close's reversals,
+  `journal` and the exit codes.
 
 The tests compare receipts with charges, and the requests that the processor heard with those that
 the till saved, under simulated kills, power cuts and disk faults. They check that no reversal
