@@ -42,3 +42,43 @@ Each of these was seen, and could hurt a user, but breaks no rule. `/` separates
    is stopped, remove the till's journal, and close. The customer has a receipt and isn't charged.
 7. **Should a processor that hangs be replaced?** Every card gets `no answer`, and the day can't
    close, until the till is restarted. The restart settled everything.
+
+## 2027-01-08, at 13d261a: no bug found
+A second review, of what the first didn't try. Tried on the built program:
+- **Failing system calls.** Over 1,300 runs of a recovery, a corrected bill, a refund and an
+  `abandon`, each with EIO, ENOSPC, EINTR or a kill at a read, write, sync or truncation in the till
+  or the processor. After a restart, the receipts always came to the processor's net total, the
+  close found no difference, and no receipt had come out twice unmarked.
+- **At the same time.** Four tills racing for one folder, over 14,000 starts, and 6,000 runs of
+  `journal` beside busy or restarting tills. Each added to the last listing, or said to try again.
+- **The process.** The program replaced, renamed or removed while it runs; low limits on open files
+  and file size; blocked signals and an ignored SIGCHLD; a bill left for 400 s on a pipe, a terminal
+  and a socket; and six ways to end a till whose processor hangs, none of which left it running.
+- **Files and calls.** Each sector of both journals wiped; other files with a journal's name; a
+  journal that has moved to till.1 after a torn write; and 440 odd calls given to `processor`.
+- **Size.** After a year of 1,000 split bills a day, a start took 0.5 s, or 1 s with two refunds and
+  a close. One bill of 20,000 cards, with its refunds and close, took 4 s on a RAM disk.
+
+### For the owner to decide
+These were seen too, and follow on from the seven above.
+
+8. **Should a close look at days other than the till's own?** A restored journal can hide them:
+   - Back up till.0 and till.1 during day 1, and again after its close. Restore the earlier backup
+     by mistake, run `sale 30 / card ann` with `--cut-before approved`, and restore the later one.
+     The closes that follow find 0 differences, and ann's 30.00 stays held. A sale that's paid
+     between the two restores is never listed either.
+   - Restore a backup from the end of day 1 during day 3. The next close finds 0 differences and
+     exits with 0. Day 3's payments are only listed, and its hold reversed, by the third close.
+9. **Should there be a way to print a receipt or a close's report again?** Both count as printed
+   once they're written, though a pipe may never deliver them, and a file of output isn't synced.
+   Pipe the till into `sleep 1`, as a printer that fails, and enter `sale 30 / card ann / close`.
+   No restart prints the receipt. If the day had differences, the till says so, but no line lists
+   them again, and nor does `journal`.
+10. **Should a card wait for the bill's earlier reversals?** While the processor hangs, each card
+    sends all of them again, and waits for each. Eight tries at one bill took 100 s with the default
+    timeout, rising from 4 s to 20 s.
+11. **Should a name that ends in digits be allowed?** In `sale 30 / card ann10`, with its space
+    missed, a card called `ann10` pays all 30.00, and the sale is final.
+12. **Should the stand-in and the close check whose card it was?** Let ann pay sale 1-1 in one
+    folder, and bob pay the same in another. Copy ann's till.0 and till.1 into bob's folder, and
+    enter `refund 1-1 / close`. Ann is refunded out of bob's payment, with 0 differences.
