@@ -292,6 +292,79 @@ test "resume ends a pause and says what's due, if a bill is open" with scenarios
   })
 }
 
+test "after a mistyped total, the next card doesn't pay the old amount" with scenarios {
+  with_shop(() => {
+    result = run_till(
+      "sale 30; card ann 10; Total 15; card bob; resume; total 15;; card declined; card bob"
+    )
+    expect result.stdout.trim() == """
+      sale 1-1: 30.00 due
+      1-1-1 ann 10.00: approved
+      sale 1-1: 20.00 due
+      sale 1-1: 20.00 due
+      sale 1-1: total corrected from 30.00 to 15.00
+      sale 1-1: 5.00 due
+      1-1-2 declined 5.00: declined
+      sale 1-1: 5.00 due
+      1-1-3 bob 5.00: approved
+      1-1-1 ann 10.00: confirmed
+      1-1-3 bob 5.00: confirmed
+      --------------------------------
+      RECEIPT 1-1
+      ann                        10.00
+      bob                         5.00
+      TOTAL                      15.00
+      --------------------------------
+      """
+    expect result.exit_code == 1
+    expect result.stderr.starts_with("till: line 3: expected sale AMOUNT")
+    expect result.stderr.lines()[1..] == ["till: line 4: sale 1-1 is paused: resume or abandon it"]
+  })
+}
+
+test "a refused card, refund or close pauses the bill, and keeps its own message" with scenarios {
+  with_shop(() => {
+    result = run_till(
+      "oops; sale 30; card cat 1; card ann 1O; card bob; resume; card ann 100; card bob; resume;"
+        + "refund 1-1; card bob; resume; close; card bob; abandon; sale 5; card bob; close"
+    )
+    expect result.stdout.trim() == """
+      sale 1-1: 30.00 due
+      1-1-1 cat 1.00: approved
+      sale 1-1: 29.00 due
+      sale 1-1: 29.00 due
+      sale 1-1: 29.00 due
+      sale 1-1: 29.00 due
+      sale 1-1: canceled
+      1-1-1 cat 1.00: reversed
+      sale 1-2: 5.00 due
+      1-2-1 bob 5.00: approved
+      1-2-1 bob 5.00: confirmed
+      --------------------------------
+      RECEIPT 1-2
+      bob                         5.00
+      TOTAL                       5.00
+      --------------------------------
+      totals for day 1
+        till: 5.00 in 1 payment
+        processor: 5.00 in 1 payment
+      0 differences
+      day 1 closed
+      """
+    expect result.exit_code == 1
+    expect result.stderr.lines()[1..] == [
+      "till: line 4: expected an amount above zero, such as 12.50",
+      "till: line 5: sale 1-1 is paused: resume or abandon it",
+      "till: line 7: only 29.00 is due",
+      "till: line 8: sale 1-1 is paused: resume or abandon it",
+      "till: line 10: sale 1-1 is still open",
+      "till: line 11: sale 1-1 is paused: resume or abandon it",
+      "till: line 13: sale 1-1 is still open",
+      "till: line 14: sale 1-1 is paused: resume or abandon it",
+    ]
+  })
+}
+
 test "a pause outlasts the retries, and comes before the test of what's due" with scenarios {
   with_shop(() => {
     process = start_command("run shop")
