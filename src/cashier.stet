@@ -81,11 +81,12 @@ fn obey(edit till: Till, line: Str) -> LogLine? {
     wal.BlockingLog.append never called and Link.ask never called
   }
 
-  // A refused `sale` or `total` pauses any open bill, and only the cashier's own word ends a pause.
-  claim if succeeds and result is not none and line.words().first() is some("sale" | "total") {
-    till.is_paused or till.saved.book.open_sale() is none
-  }
+  // Every refused line pauses any open bill, and no other line does.
+  claim if succeeds and result is not none { till.is_paused or till.saved.book.open_sale() is none }
 
+  claim if succeeds and result is none and till.is_paused { old till.is_paused }
+
+  // Only the cashier's own word ends a pause.
   claim if old till.is_paused and not till.is_paused {
     line.words().list() is ["resume"] | ["abandon"]
   }

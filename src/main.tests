@@ -1010,38 +1010,48 @@ test "a bill is charged just when its good cards add up to its total" (bills: Bi
 }
 
 // What a cashier might enter. No card pays a whole bill, so one stays open until it's abandoned.
-table Entry    | line: Str {
-  sale         | "sale 100"
-  bare_sale    | "sale"
-  zero_sale    | " sale 0"
-  wordy_sale   | "sale\t5 dollars"
-  card         | "card ann 1"
-  large_card   | "card bob 101"
-  bad_card     | "card 4111"
-  resume       | "resume"
-  wordy_resume | "resume it"
-  abandon      | "abandon"
-  close        | "close"
-  unknown      | "sales 5"
+table Entry     | line: Str {
+  sale          | "sale 100"
+  bare_sale     | "sale"
+  zero_sale     | " sale 0"
+  wordy_sale    | "sale\t5 dollars"
+  card          | "card ann 1"
+  declined_card | "card declined"
+  lost_card     | "card lost"
+  large_card    | "card bob 101"
+  bad_card      | "card 4111"
+  bad_share     | "card ann 1O"
+  total         | "total 100"
+  capital_total | "Total 100"
+  joined_total  | "total\u{a0}100"
+  resume        | "resume"
+  wordy_resume  | "resume it"
+  abandon       | "abandon"
+  wordy_abandon | "abandon it"
+  refund        | "refund 1-1"
+  bad_refund    | "refund 1"
+  close         | "close"
+  unknown       | "sales 5"
+  blank         | " \t"
 }
 
 type Entries = List<Entry> where it.size <= 20
 
-test "a card is asked just when a bill is open, and no refused sale has paused it" (
+test "a card is asked just when a bill is open, and no refused line has paused it" (
   entries: Entries,
 ) with scenarios {
   var is_open = true, is_paused = false, expected = 0
   for entry in entries {
     match entry {
       :sale if not is_open => is_open = true
-      :sale | :bare_sale | :zero_sale | :wordy_sale => is_paused = is_open
-      :card => if is_open and not is_paused { expected += 1 }
+      :card | :declined_card | :lost_card => if is_open and not is_paused { expected += 1 }
       :resume => is_paused = false
       :abandon => {
         is_open = false
         is_paused = false
       }
-      :large_card | :bad_card | :wordy_resume | :close | :unknown => {}
+      :total | :blank => {}
+      else => is_paused = is_open
     }
   }
 
