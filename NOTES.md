@@ -1,12 +1,7 @@
 # Notes
 
 ## Open questions
-The ticket on `total` doesn't say what happens when the cards have already paid that much.
-- **Is it right to refuse a total below what they've paid?** Taking it would break rule 4, since the
-  approved cards stay on the bill. So it's refused, as in `10.00 is already paid`, which pauses the
-  bill. To charge less, abandon the bill, or finish it and refund the difference.
-- **Should a total of exactly what they've paid finish the bill?** It does, as a last card would:
-  the `total corrected` line is followed by the confirmations and the receipt, with no `0.00 due`.
+None.
 
 ## What must always hold
 1. The processor never hears of a payment that the till could forget: a request is on disk before
@@ -21,8 +16,7 @@ The ticket on `total` doesn't say what happens when the cards have already paid 
 8. The journal only says that a payment was approved, declined, confirmed or reversed if the
    processor said that about that very payment.
 9. A restart begins with exactly the book that the last run had saved.
-10. After a refused `sale` or `total`, no card is asked to pay the open bill until the cashier
-    resumes it.
+10. After any refused line, no card is asked to pay the open bill until it's resumed.
 11. The day never closes while a hold that its report lists, and that the till has nothing for,
     lacks an acknowledged reversal.
 12. A reversal never gives back money that was taken, and never undoes a confirmed refund.
@@ -30,7 +24,7 @@ The ticket on `total` doesn't say what happens when the cards have already paid 
     paid, across restarts, closes and restored backups of the till.
 14. A refund is given in full, with its receipt, or every part that may have been approved is
     reversed until that's acknowledged. Rules 1, 5, 7, 8 and 11 hold of refunds and their parts too.
-15. A refused `refund` line saves nothing, sends nothing and pauses nothing.
+15. A refused `refund` line saves nothing and sends nothing.
 16. A correction changes no bill but the open one, and asks no card for approval. A refused `total`
     line saves nothing.
 
@@ -48,9 +42,8 @@ The ticket on `total` doesn't say what happens when the cards have already paid 
 - A sale that the till's journal has lost can't be refunded.
 - Unacknowledged reversals and confirmations are all sent again at each start and each close. In
   between, the till tries them in turn every 5 seconds. They don't stop new sales.
-- A refused line changes no bill, and the lines after it still run. Only one whose first word is
-  `sale` or `total` pauses the open bill. A pause doesn't hold up reversals, and isn't in the
-  journal.
+- A refused line changes no bill, and the lines after it still run. A pause doesn't hold up
+  reversals, and isn't in the journal.
 - A restart cancels a partly paid bill, and doesn't let the cashier finish it.
 - A day with differences closes, except as in rule 11.
 - The day stays open if the processor doesn't send its totals.

@@ -47,10 +47,10 @@ Start again, make a sale that goes well, and close the day:
 | `refund SALE [NAME] [AMOUNT]` | Gives money back to the cards that paid a sale, of any day |
 | `close` | Compares the day with the processor's, lists any differences, and starts the next day |
 
-If a `sale` or `total` line is refused while a bill is open, that bill is paused: every card and
-`total` is refused until you `resume` or `abandon` it. That keeps the next card from paying the wrong
-bill or the old amount. A last line with no newline is refused too, unless it's blank, since it may
-have been cut short.
+If any line is refused while a bill is open, that bill is paused: every card and `total` is refused
+until you `resume` or `abandon` it. That keeps the next card from paying the wrong bill or the wrong
+amount. Blank lines, and cards that are declined or unanswered, pause nothing. A last line with no
+newline is refused, unless it's blank, since it may have been cut short.
 
 After its report, a close sends one reversal for each payment that it listed as `till has nothing,
 processor holds`. Unless all are acknowledged, the close is refused: sales can go on, and the next
@@ -145,8 +145,8 @@ back. A *statement* is one side's list of a day's payments and refunds.
 - A request for approval is only sent after the journal has accepted it, with the same day, sale,
   part, card and amount. It's sent once at most, and never by a later run.
 - Taking a card asks just that card, for the amount that was given, or else for all that's due.
-- A refused line whose first word is exactly `sale` or `total` pauses any open bill, and no card is
-  asked to pay while it's paused. Only a `resume` or an `abandon` line ends the pause.
+- Every refused line pauses any open bill, and no other line does. No card is asked to pay while
+  it's paused. Only a `resume` or an `abandon` line ends the pause.
 - A line with no newline saves and sends nothing. Telling whether it had one is only tested.
 - A payment is only saved as approved or declined when the processor has just said so about that
   very payment. A reply to another call never counts.

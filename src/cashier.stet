@@ -103,8 +103,8 @@ fn obey(edit till: Till, line: Str) -> LogLine? {
       :close => if not till.close_day() { return "the day closed with differences" }
     }
   } catch e {
-    // The cards that follow were meant for a new sale or total, so they mustn't pay the old one.
-    if line.words().first() is some("sale" | "total") { till.pause() }
+    // The cards that follow may count on this line, so they mustn't pay the bill as it stands.
+    till.pause()
     return match e {
       Typo(typo) => typo.message
       Obstacle(obstacle) => obstacle.message

@@ -218,7 +218,8 @@ test "a request that breaks the pipes is reversed, and isn't sent again" with sc
 test "a line that's refused changes no bill, and the till goes on" with scenarios {
   with_shop(() => {
     result = run_till(
-      "card ann; sale 0; sale 5; sale 6; resume; card 4111; card ann 6; pay; card ann; abandon"
+      "card ann; sale 0; sale 5; sale 6; resume; card 4111; resume; card ann 6; pay; resume;"
+        + "card ann; abandon"
     )
     expect result.exit_code == 1
     expect result.stdout.contains("1-1-1 ann 5.00: confirmed")
@@ -227,9 +228,9 @@ test "a line that's refused changes no bill, and the till goes on" with scenario
       till: line 2: expected an amount above zero, such as 12.50
       till: line 4: sale 1-1 is still open
       till: line 6: expected a card's name: a letter, and then letters, digits or dashes
-      till: line 7: only 5.00 is due
-      till: line 8: expected sale AMOUNT, card NAME [AMOUNT], total AMOUNT, resume, abandon, refund SALE [NAME] [AMOUNT] or close
-      till: line 10: no sale is open
+      till: line 8: only 5.00 is due
+      till: line 9: expected sale AMOUNT, card NAME [AMOUNT], total AMOUNT, resume, abandon, refund SALE [NAME] [AMOUNT] or close
+      till: line 12: no sale is open
       """
   })
 }
@@ -819,9 +820,9 @@ test "a power cut after the report leaves the day to be closed again" with scena
 
 test "the day can't close with a sale open or in doubt" with scenarios {
   with_shop(() => {
-    result = run_till("sale 5; close; card stubborn; abandon; close; close", "--timeout 1s")
+    result = run_till("sale 5; close; resume; card stubborn; abandon; close; close", "--timeout 1s")
     expect result.stderr.lines()
-      == ["till: line 2: sale 1-1 is still open", "till: line 5: sale 1-1 is still in doubt"]
+      == ["till: line 2: sale 1-1 is still open", "till: line 6: sale 1-1 is still in doubt"]
     expect result.stdout.contains("1-1-1 stubborn 5.00: reversed\ntotals for day 1")
     expect result.stdout.count("totals") == 1
   })
@@ -1156,10 +1157,7 @@ test "a refund needs a paid sale, a card that paid it, and no open bill" with sc
       TOTAL                      12.00
       --------------------------------
       sale 1-2: 2.00 due
-      1-2-1 cat 1.00: approved
-      sale 1-2: 1.00 due
       sale 1-2: canceled
-      1-2-1 cat 1.00: reversed
       refund 1-3: 6.00 of sale 1-1
       1-3-1 ann -4.00: approved
       1-3-2 ann -2.00: approved
@@ -1175,6 +1173,7 @@ test "a refund needs a paid sale, a card that paid it, and no open bill" with sc
     expect result.exit_code == 1
     expect result.stderr.lines() == [
       "till: line 6: sale 1-2 is still open",
+      "till: line 7: sale 1-2 is paused: resume or abandon it",
       "till: line 9: no such paid sale",
       "till: line 10: that card didn't pay this sale",
       "till: line 11: expected an amount above zero, such as 12.50",
@@ -1310,7 +1309,7 @@ test "a refund in doubt keeps the day open, and a restart decides as for a sale"
   })
 }
 
-test "a refused refund saves nothing, sends nothing and pauses nothing" with scenarios {
+test "a refused refund saves nothing, sends nothing and pauses any open bill" with scenarios {
   with_shop(() => {
     _ = run_till("sale 5; card declined; card ann; sale 7; abandon")
     expect run_till("").exit_code == 0  // A start cuts off the room that the last run had reserved.
@@ -1341,6 +1340,7 @@ test "a refused refund saves nothing, sends nothing and pauses nothing" with sce
     expect run_till("sale 3; refund 9-9; card bob 1; sale 4; refund 1-1; card bob").stderr.trim()
       == """
         till: line 2: sale 1-3 is still open
+        till: line 3: sale 1-3 is paused: resume or abandon it
         till: line 4: sale 1-3 is still open
         till: line 5: sale 1-3 is still open
         till: line 6: sale 1-3 is paused: resume or abandon it
@@ -1564,7 +1564,7 @@ test "later cards, the receipt and refunds go by the latest total" with scenario
   with_shop(() => {
     first = run_till(
       "sale 30; card ann 10; total 45; card bob; sale 125; card declined;"
-        + "total 12.5; total 12.50; card cat 13; card cat; close"
+        + "total 12.5; total 12.50; card cat 13; resume; card cat; close"
     )
     expect first.stdout.trim() == """
       sale 1-1: 30.00 due
@@ -1587,6 +1587,7 @@ test "later cards, the receipt and refunds go by the latest total" with scenario
       sale 1-2: total corrected from 125.00 to 12.50
       sale 1-2: 12.50 due
       sale 1-2: total corrected from 12.50 to 12.50
+      sale 1-2: 12.50 due
       sale 1-2: 12.50 due
       1-2-2 cat 12.50: approved
       1-2-2 cat 12.50: confirmed
@@ -1621,6 +1622,27 @@ test "later cards, the receipt and refunds go by the latest total" with scenario
     expect second.exit_code == 1
     expect second.stderr.lines()
       == ["till: line 1: no sale is open", "till: line 2: only 12.50 is left to refund"]
+  })
+}
+
+test "a card for more than the corrected total pauses the bill, which goes unpaid" with scenarios {
+  with_shop(() => {
+    first = run_till(
+      "sale 30; card ann 10; total 45; card bob; sale 125; card declined;"
+        + "total 12.5; total 12.50; card cat 13; card cat; close"
+    )
+    expect first.stdout.ends_with("12.50 to 12.50\nsale 1-2: 12.50 due\nsale 1-2: canceled\n")
+    expect first.exit_code == 1
+    expect first.stderr.lines() == [
+      "till: line 9: only 12.50 is due",
+      "till: line 10: sale 1-2 is paused: resume or abandon it",
+      "till: line 11: sale 1-2 is still open",
+    ]
+
+    second = run_till("total 50; refund 1-2 13; refund 1-1")
+    expect second.exit_code == 1 and second.stdout.starts_with("refund 1-3: 45.00 of sale 1-1\n")
+    expect second.stderr.lines()
+      == ["till: line 1: no sale is open", "till: line 2: no such paid sale"]
   })
 }
 
@@ -1829,7 +1851,7 @@ test "corrections match a model that only counts what's been paid" (moves: Moves
     lines.push(line)
     if not is_accepted {
       refused.push("{lines.size}:")
-      if move is :sale | :total(_) | :bad_total { is_paused = true }
+      is_paused = true
       continue
     }
 

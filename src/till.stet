@@ -199,7 +199,10 @@ pub fn Till.refund(edit self, terms: Terms) {
 // Returns whether the processor agrees on every payment. The day closes either way, once any holds
 // that the till had forgotten are reversed.
 pub fn Till.close_day(edit self) -> Bool {
-  claim if succeeds { @saved.book.day == old @saved.book.day + 1 }
+  claim if succeeds {
+    @saved.book.day == old @saved.book.day + 1 and @saved.book.sales.is_empty()
+  }
+
   claim if succeeds {
     last closing.report(_, ours, theirs) returned _ and result == (ours == theirs)
   }
