@@ -769,6 +769,91 @@ test "sales go on under forgotten numbers, until a close has reversed every hold
   })
 }
 
+test "a hold that was left between two restores is reversed by a later day's close" with scenarios {
+  with_shop(() => {
+    during = read_file_bytes("shop/till.0") else panic("there's no journal")
+    expect run_till("close").exit_code == 0
+    afterward = read_file_bytes("shop/till.0") else panic("there's no journal")
+    write_file("shop/till.0", during)
+    expect run_till("sale 30; card ann", "--cut-before approved").exit_code == 137
+    write_file("shop/till.0", afterward)
+
+    result = run_till("close")
+    expect result.stdout.trim() == """
+      totals for day 2
+        till: 0.00 in 0 payments
+        processor: 0.00 in 0 payments
+      1 difference
+        1-1-1: till has nothing, processor holds 30.00 unconfirmed
+      1-1-1 hold of 30.00: reversed
+      day 2 closed
+      """
+    expect result.exit_code == 1
+    expect ask_processor(:statement(1)) == :statement(Map())
+  })
+}
+
+const calls_of_several_days = """
+  \{"trace":1,"request":\{"authorize":["10-1-1","dan",2.00]}}
+  \{"trace":2,"request":\{"authorize":["3-1-1","stubborn",8.00]}}
+  \{"trace":3,"request":\{"authorize":["1-3-1","ann",30.00]}}
+  \{"trace":4,"request":\{"authorize":["2-1-1","eve",4.00]}}
+  \{"trace":5,"request":\{"authorize":["3-2-1","cat",6.00]}}
+  \{"trace":6,"request":\{"advise":["3-2-1","confirm"]}}
+  \{"trace":7,"request":\{"refund":["1-4-1",\{"payment":"1-2-1","card":"bob","amount":1.50}]}}
+  """
+
+test "other days' holds follow the day's own in order, and the close waits for them"
+    with scenarios {
+  with_shop(() => {
+    expect run_till("sale 30; card cat 1; abandon; sale 5; card bob; close").exit_code == 0
+    expect run_command("processor shop", input: calls_of_several_days).exit_code == 0
+    result = run_till("close; close; close; close; close", "--timeout 500ms")
+    expect result.stdout.trim() == """
+      totals for day 2
+        till: 0.00 in 0 payments
+        processor: 0.00 in 0 payments
+      5 differences
+        2-1-1: till has nothing, processor holds 4.00 unconfirmed
+        1-3-1: till has nothing, processor holds 30.00 unconfirmed
+        1-4-1: till has nothing, processor holds -1.50 unconfirmed
+        3-1-1: till has nothing, processor holds 8.00 unconfirmed
+        10-1-1: till has nothing, processor holds 2.00 unconfirmed
+      2-1-1 hold of 4.00: reversed
+      1-3-1 hold of 30.00: reversed
+      1-4-1 hold of -1.50: reversed
+      3-1-1 hold of 8.00: in doubt, will reverse it again
+      10-1-1 hold of 2.00: reversed
+      totals for day 2
+        till: 0.00 in 0 payments
+        processor: 0.00 in 0 payments
+      1 difference
+        3-1-1: till has nothing, processor holds 8.00 unconfirmed
+      3-1-1 hold of 8.00: in doubt, will reverse it again
+      totals for day 2
+        till: 0.00 in 0 payments
+        processor: 0.00 in 0 payments
+      1 difference
+        3-1-1: till has nothing, processor holds 8.00 unconfirmed
+      3-1-1 hold of 8.00: in doubt, will reverse it again
+      totals for day 2
+        till: 0.00 in 0 payments
+        processor: 0.00 in 0 payments
+      1 difference
+        3-1-1: till has nothing, processor holds 8.00 unconfirmed
+      3-1-1 hold of 8.00: reversed
+      day 2 closed
+      totals for day 3
+        till: 0.00 in 0 payments
+        processor: 6.00 in 1 payment
+      1 difference
+        3-2-1: till has nothing, processor took 6.00
+      day 3 closed
+      """
+    expect result.exit_code == 1 and result.stderr.count("a hold is still in doubt") == 3
+  })
+}
+
 // Approves any card, and acknowledges any advice, but says that the first payment is still held.
 fn respond_with_a_hold(call: Call) -> Text? {
   reply_line(call.trace, match call.request {
