@@ -8,8 +8,8 @@ import server/scenarios {
 }
 import server/wal
 import ./money { Amount, Money }
-import ./protocol { Answer, Call, Draw, Reference, Reply, Request }
-import ./sale { Card }
+import ./protocol { Answer, Call, Draw, Reference, Reply, Request, Statement }
+import ./sale { Advice, Card }
 
 fn with_machine(scene: fn()) {
   scenarios.run(
@@ -883,14 +883,87 @@ test "whatever fails, the day doesn't close on a forgotten hold" with scenarios 
   with_shop(() => {
     leave_hold(first_payment, "ann", 5)
     leave_hold(Reference { ..first_payment, part: 1 }, "bob", 7)
+    leave_hold(Reference { ..first_payment, day: 2 }, "cat", 9)
     _ = simulate(() => run_till("close"))
 
     // This syncs any `closed` that a power cut could still undo.
     expect run_till("").exit_code == 0
     if saved_stages() == "" { expect run_till("close").stdout.ends_with("day 1 closed\n") }
     expect saved_stages() == "closed"
-    expect ask_processor(:statement(1)) == :statement(Map())
+    expect statement_of(1).is_empty() and statement_of(2).is_empty()
   })
+}
+
+type Position = Int where 0 <= it <= 2
+type Outcome = paid | declined | abandoned
+type TradingDay = List<Outcome> where it.size <= 3
+type TradingDays = List<TradingDay> where it.size <= 2
+
+// A payment or a refund part that's approved behind the till's back. With no advice, it stays held.
+data Stray { day: Position, sale: Position, part: Position, is_refund: Bool, advice: Advice? }
+type Strays = List<Stray> where it.size <= 12
+
+test "a close lists and releases just the holds that the till has nothing for, of whatever day" (
+  closed_days: TradingDays,
+  strays: Strays,
+) with scenarios {
+  var lines = "", confirmed = Set<Reference>()
+  for day, outcomes in closed_days {
+    for sale, outcome in outcomes {
+      if outcome is :paid { confirmed.add(Reference { day: day + 1, sale, part: 0 }) }
+      lines += match outcome {
+        :paid => "sale 1; card ann;"
+        :declined => "sale 1; card declined; abandon;"
+        :abandoned => "sale 2; card ann 1; abandon;"
+      }
+    }
+
+    lines += "close;"
+  }
+
+  with_shop(() => {
+    run_and_forget("processor", lines)
+    draw = Draw { payment: Reference { ..first_payment, day: 9 }, card: "eve", amount: 1 }
+    leave_hold(draw.payment, "eve", 100)
+    _ = ask_processor(:advise(draw.payment, :confirm))
+
+    today = closed_days.size + 1
+    var own = List<Reference>(), others = List<Reference>(), forgotten = Set<Reference>()
+    for stray in strays {
+      reference = Reference { day: stray.day + 1, sale: stray.sale, part: stray.part }
+      request: Request = if stray.is_refund {
+        :refund(reference, draw)
+      } else {
+        :authorize(reference, "eve", 1)
+      }
+
+      if ask_processor(request) == :declined { continue }  // An earlier one has this number.
+      if stray.advice is some(advice) { _ = ask_processor(:advise(reference, advice)) }
+      if stray.advice is none and not confirmed.has(reference) { forgotten.add(reference) }
+      if reference.day == today and stray.advice != :reverse { own.push(reference) }
+      if reference.day != today and forgotten.has(reference) { others.push(reference) }
+    }
+
+    kept = [1, 2, 3].map(day => statement_of(day).filter((key, _) => not forgotten.has(key)))
+    listed = own + others.sorted_by(reference => "{reference}")
+    result = run_till("close")
+    expect result.stdout.ends_with("day {today} closed\n")
+    expect [1, 2, 3].map(day => statement_of(day)) == kept
+    expect first_words(result.stdout, "till has nothing") == listed.map(key => "{key}:")
+    expect first_words(result.stdout, "hold of")
+      == listed.filter(key => forgotten.has(key)).map(key => "{key}")
+    expect result.exit_code == if listed.is_empty() { 0 } else { 1 }
+  })
+}
+
+fn statement_of(day: Size) -> Statement {
+  :statement(statement) = ask_processor(:statement(day)) else panic("that isn't a statement")
+  statement
+}
+
+// Returns the first word of each line that has this phrase.
+fn first_words(text: Str, phrase: Str) -> List<Text> {
+  text.lines().filter(line => line.contains(phrase)).map(line => "{line.words().list()[0]}")
 }
 
 test "a power cut after the report leaves the day to be closed again" with scenarios {
@@ -968,7 +1041,7 @@ fn audit(take printed: Text, sale_count: Size, total: Money) -> List<Size> {
     expect restart.exit_code == 1 and attempt < 3  // A stubborn card ignores three reversals.
   }
 
-  :statement(statement) = ask_processor(:statement(1)) else panic("that isn't a statement")
+  statement = statement_of(1)
   var charged = List.filled(sale_count, Money.units(0))
   for reference, charge in statement {
     charged[reference.sale] += match charge {
@@ -1538,8 +1611,7 @@ fn refunded_to(card: Str, days: Size) -> Money {
   heard = main_host().run_command("", program: "wiretap").stdout
   var total: Money = 0
   for day in 1..=days {
-    :statement(statement) = ask_processor(:statement(day)) else panic("that isn't a statement")
-    for reference, charge in statement {
+    for reference, charge in statement_of(day) {
       // Only the first request under a number can have been approved.
       request = heard.cut_text("requested  {reference} ").1 else panic("it wasn't asked for")
       if request.starts_with("{card} -") {
