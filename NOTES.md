@@ -12,13 +12,13 @@ None.
    journal has lost it.
 5. Every paid bill gets a receipt, no other bill does, and any second receipt is marked as a copy.
 6. The day doesn't close while a sale or a refund is in doubt.
-7. Closing the day lists every payment on which the till and the processor disagree, and no other.
+7. A close lists every payment of its day on which the till and the processor disagree, and every
+   hold of another day that the till has nothing for. It lists nothing else.
 8. The journal only says that a payment was approved, declined, confirmed or reversed if the
    processor said that about that very payment.
 9. A restart begins with exactly the book that the last run had saved.
 10. After any refused line, no card is asked to pay the open bill until it's resumed.
-11. The day never closes while a hold that its report lists, and that the till has nothing for,
-    lacks an acknowledged reversal.
+11. No day closes while the processor has a hold, of any day, that the till has nothing for.
 12. A reversal never gives back money that was taken, and never undoes a confirmed refund.
 13. A refund goes only to a card that paid that sale, and no payment is ever refunded more than it
     paid, across restarts, closes and restored backups of the till.
@@ -46,7 +46,8 @@ None.
   reversals, and isn't in the journal.
 - A restart cancels a partly paid bill, and doesn't let the cashier finish it.
 - A day with differences closes, except as in rule 11.
-- The day stays open if the processor doesn't send its totals.
+- The day stays open if the processor doesn't send its totals. A close asks for them by the call
+  `reconcile`, whose answer is the day's `statement` with every other day's holds added.
 - Money that the processor still holds unconfirmed is listed as a difference, and isn't in its total.
 - The till "has nothing" for a payment that it saved as declined or reversed, too. Only a close
   looks for holds on such payments, and the till's journal gains no lines for them.

@@ -52,9 +52,11 @@ until you `resume` or `abandon` it. That keeps the next card from paying the wro
 amount. Blank lines, and cards that are declined or unanswered, pause nothing. A last line with no
 newline is refused, unless it's blank, since it may have been cut short.
 
-After its report, a close sends one reversal for each payment that it listed as `till has nothing,
-processor holds`. Unless all are acknowledged, the close is refused: sales can go on, and the next
-close tries again. Other differences are only listed.
+A close lists the day's own differences, and then each hold of an earlier or a later day that the
+till has nothing for, by day, sale and part. Those count as differences too, but the totals are the
+day's alone. After its report, it sends one reversal for each payment that it listed as `till has
+nothing, processor holds`. Unless all are acknowledged, the close is refused: sales can go on, and
+the next close tries again. Other differences are only listed.
 
 `--timeout 2s` sets how long to wait for the processor. `--cut-before STAGE` ends the till with exit
 code 137 as it's about to save that stage: try `approved`, `confirmed` and `printed` for the three
@@ -157,7 +159,7 @@ back. A *statement* is one side's list of a day's payments and refunds.
 **Bills and reversals**
 - A bill counts as paid just when its approved cards add up to exactly its total. A confirmation is
   only sent for a card that pays such a bill. No reversal is sent for a payment that counts toward
-  one of today's paid bills.
+  a paid bill in the book, of whatever day.
 - Giving up on a request marks it for reversal, and abandoning a bill marks every part that may have
   been approved. Only its own acknowledgment ends a reversal.
 - After a card or an `abandon`, each confirmation and reversal that the bill owes has been sent. Each
@@ -207,10 +209,13 @@ back. A *statement* is one side's list of a day's payments and refunds.
 - The till's statement is exactly its confirmed payments and refund parts, which add up to its paid
   bills and its given refunds. Each side's printed totals, counts and net are those of the money
   that its statement has as taken and as refunded.
-- The report has an entry that names each payment on which the statements disagree, and no other.
-- The day can't close until the processor has acknowledged a reversal of each hold that the report
-  lists and the till has nothing for. A close sends one for each, even if another goes unanswered.
-  Apart from those, the till only sends the confirmations and reversals that its book owes.
+- The stand-in's accounts answer a close with all that's charged on that day, and every hold of any
+  day. Of other days, the close keeps just the holds that the till has nothing for. The report has
+  an entry that names each payment on which that and the till's statement disagree, and no other.
+- The day can't close until the processor has acknowledged a reversal of each hold in its answer
+  that the till has nothing for, of whatever day. A close sends one for each, even if another goes
+  unanswered. Apart from those, the till only sends the confirmations and reversals that its book
+  owes.
 
 ## Where the proofs stop
 These are only tested:
@@ -226,8 +231,8 @@ These are only tested:
 - **The cashier's side.** That the till acts on the command, sale, card and amount that were typed,
   and so that a new bill has the total that was typed. "Given" above means after the line is read.
 - **What's shown.** The progress lines, which reason a refused `total` gives, the padding of a
-  receipt, the wording and amounts of a difference's line, the order of a close's reversals,
-  `journal` and the exit codes.
+  receipt, the wording and amounts of a difference's line, the order of a close's differences and
+  reversals, `journal` and the exit codes.
 
 The tests compare receipts with charges, and the requests that the processor heard with those that
 the till saved, under simulated kills, power cuts and disk faults. They check that no reversal

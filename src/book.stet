@@ -63,6 +63,9 @@ pub type Book {
 }
   claim @day == @closed_days.size + 1
 
+  // Every card's fate was agreed before its day closed.
+  claim has_no_doubts(@closed_days)
+
   // Only the latest sale can be taking cards.
   claim every at, sale in @sales {
     if sale.stage is :open { at == @sales.size - 1 }
@@ -73,6 +76,15 @@ pub type Book {
 
   // Only a sale's latest refund can be under way or in doubt.
   claim lists_pending_refunds(@latest_refunds, @sales)
+
+spec fn has_no_doubts(days: [List<Sale>]) -> Bool {
+  opaque
+  every sales in days {
+    every sale in sales {
+      every part in sale.parts { part.stage is :declined | :confirmed | :reversed }
+    }
+  }
+}
 
 spec fn refunds_fit_payments(closed_days: [List<Sale>], today: [Sale], drawn: Drawn) -> Bool {
   opaque
@@ -344,9 +356,23 @@ pub spec fn Book.owes(self, reference: Reference, advice: Advice) -> Bool {
   }
 }
 
-// Whether the till either has no such payment today, or is done with it and took no money.
+// Whether the till either has no such payment on any day, or is done with it and took no money.
 pub spec fn Book.has_nothing_for(self, reference: Reference) -> Bool {
-  @part(reference)?.stage is none | some(:declined | :reversed)
+  part = if @closed_days.get(reference.day - 1) is some(sales) {
+    sales.get(reference.sale)?.parts.get(reference.part)
+  } else {
+    @part(reference)
+  }
+
+  part?.stage is none | some(:declined | :reversed)
+}
+
+// Returns whether the till has this payment or refund part as confirmed, today or on a closed day.
+pub fn Book.has_confirmed(self, reference: Reference) -> Bool {
+  claim if reference.day != @day { result == not @has_nothing_for(reference) }
+
+  sale = @sale(SaleId { day: reference.day, sale: reference.sale }) else return false
+  sale.parts.get(reference.part)?.stage == :confirmed
 }
 
 pub spec fn names_each_once(advices: [(Reference, Advice)]) -> Bool {

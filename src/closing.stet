@@ -80,6 +80,34 @@ pub fn expected_statement(book: Book) -> Statement {
   statement
 }
 
+// Returns the part of the processor's answer that the close compares: all of the day's own, and
+// then, in order, each hold of another day that the till has nothing for.
+pub fn select(book: Book, heard: Statement) -> Statement {
+  claim every reference: Reference {
+    is_stray = heard.get(reference) is some(:held(_)) and book.has_nothing_for(reference)
+    result.get(reference)
+      == if reference.day == book.day or is_stray { heard.get(reference) } else { none }
+  }
+
+  var statement = heard.filter((reference, _) => reference.day == book.day)
+  strays = heard.filter((reference, charge) => {
+    reference.day != book.day and charge is :held(_) and not book.has_confirmed(reference)
+  })
+
+  in_order = strays.keys().sorted_by(key => (key.day, key.sale, key.part))
+  prove every key: Reference { in_order.has(key) == strays.has(key) }
+  for at, reference in in_order {
+    invariant every key: Reference {
+      statement.get(key)
+        == if key.day == book.day or in_order[..at].has(key) { heard.get(key) } else { none }
+    }
+
+    statement[reference] = heard[reference]
+  }
+
+  statement
+}
+
 // Payments are compared one by one, since two mistakes can cancel out in the totals.
 pub fn differences(ours: Statement, theirs: Statement) -> Set<Reference> {
   claim every reference: Reference {

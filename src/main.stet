@@ -110,6 +110,11 @@ claim before SavedBook.record(_, event) {
   if event is :closed { rules.has_reversed_forgotten_holds() }
 }
 
+// That goes for a hold of any day, whatever the report says.
+claim before SavedBook.record(saved, event) {
+  if event is :closed { rules.leaves_no_stray_hold(saved.book) }
+}
+
 // The till only writes its journal through SavedBook. The stand-in keeps a journal of its own.
 claim never uses files except [
   files.read,

@@ -29,7 +29,7 @@ fn wiretap() -> u8 {
       :authorize(reference, card, amount) => Console.print("requested  {reference} {card} {amount}")
       :refund(reference, draw) => Console.print("requested  {reference} {draw.card} -{draw.amount}")
       :advise(reference, :reverse) => Console.print("reversal {reference}")
-      :advise(_, :confirm) | :statement(_) => {}
+      :advise(_, :confirm) | :statement(_) | :reconcile(_) => {}
     }
 
     true
@@ -859,7 +859,7 @@ fn respond_with_a_hold(call: Call) -> Text? {
   reply_line(call.trace, match call.request {
     :authorize(_, _, _) | :refund(_, _) => :approved
     :advise(_, _) => :acknowledged
-    :statement(_) => :statement(Map.of_pairs([(first_payment, :held(5))]))
+    :statement(_) | :reconcile(_) => :statement(Map.of_pairs([(first_payment, :held(5))]))
   })
 }
 

@@ -45,6 +45,7 @@ pub type Request =
   | advise(Reference, Advice)
   | statement(day: Size)
   | refund(Reference, Draw)  // This is never sent twice either.
+  | reconcile(day: Size)     // Asks for that day's statement, with every other day's holds added.
 
 pub Request is Bytes { is_saved = true }
 
@@ -52,13 +53,13 @@ pub Request is Bytes { is_saved = true }
 pub spec fn Request.asks_for(self) -> Reference? {
   match self {
     :authorize(reference, _, _) | :refund(reference, _) => reference
-    :advise(_, _) | :statement(_) => none
+    :advise(_, _) | :statement(_) | :reconcile(_) => none
   }
 }
 
 pub type Answer = approved | declined | acknowledged | statement(Statement)
 
-// Each payment and refund part of a day that has gone through, or still may.
+// Payments and refund parts that have gone through, or still may.
 pub type Statement = Map<Reference, Charge>
 pub type Charge = held(SignedAmount) | taken(Amount) | refunded(Amount)
 

@@ -15,7 +15,7 @@ pub spec fn is_saved_first(request: Request) -> Bool {
   match request {
     :authorize(reference, card, amount) => was_just_saved(reference, card, amount, none)
     :refund(reference, draw) => was_just_saved(reference, draw.card, draw.amount, draw)
-    :advise(_, _) | :statement(_) => true
+    :advise(_, _) | :statement(_) | :reconcile(_) => true
   }
 }
 
@@ -112,8 +112,11 @@ pub spec fn has_reported(book: Book) -> Bool {
     and identical(source, book)
     and identical(expected, ours)
     and last Link.ask(_, request) returned some(:statement(heard))
-    and request == :statement(book.day)
-    and identical(heard, theirs)
+    and request == :reconcile(book.day)
+    and last closing.select(judge, answer) returned selected
+    and identical(judge, book)
+    and identical(answer, heard)
+    and identical(selected, theirs)
 }
 
 // Whether the latest report says "till has nothing, processor holds" of this payment.
@@ -130,6 +133,13 @@ pub spec fn was_reversed(reference: Reference) -> Bool {
 pub spec fn has_reversed_forgotten_holds() -> Bool {
   last closing.report(_, ours, theirs) returned _ and every reference, charge in theirs {
     if charge is :held(_) and not ours.has(reference) { was_reversed(reference) }
+  }
+}
+
+// Whether each hold that the processor last told of is reversed, unless this book has its payment.
+pub spec fn leaves_no_stray_hold(book: Book) -> Bool {
+  last closing.select(_, heard) returned _ and every reference, charge in heard {
+    if charge is :held(_) and book.has_nothing_for(reference) { was_reversed(reference) }
   }
 }
 

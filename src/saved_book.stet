@@ -54,6 +54,8 @@ pub fn SavedBook.record(edit self, event: Event) {
     last wal.BlockingLog.append(_, saved) returned _ and bytes.try_decode<Event>(saved) == event
   }
 
+  claim if succeeds { wal.BlockingLog.append never failed }
+
   // The log is given each event that the book accepts, once, and no other.
   claim never uses files except [wal.BlockingLog.append]
   claim wal.BlockingLog.append.calls.size <= 1

@@ -18,10 +18,14 @@ data Payment {
 // For each payment, the total of its held and confirmed refunds.
 type Refunded = Map<Reference, Money>
 
-// Each day is kept apart, so that a request's work doesn't grow with the days before it.
-pub type Accounts { days: Map<Size, Day>, refunded: Refunded }
+// Each day is kept apart, and the holds are listed, so that a request's work doesn't grow with the
+// days before it.
+pub type Accounts { days: Map<Size, Day>, refunded: Refunded, holds: Set<Reference> }
   claim every number, day in @days {
     every reference, _ in day.payments { reference.day == number }
+  }
+  claim every reference: Reference {
+    @holds.has(reference) == (@days.get(reference.day) is some(day) and day.is_holding(reference))
   }
 
   // No payment is refunded more than was taken in it, whatever the till has forgotten.
@@ -37,6 +41,10 @@ type Day {
   used: Set<Reference> = Set(),  // Every reference that has been heard of, even just in a reversal.
 }
   claim every reference, _ in @payments { @used.has(reference) }
+
+spec fn Day.is_holding(self, reference: Reference) -> Bool {
+  @payments.get(reference)?.standing == :held
+}
 
 spec fn Payment.cents_refunded(self, payment: Reference) -> Int {
   if @drawn_on == payment and @standing is not :released { @amount.units } else { 0 }
@@ -62,7 +70,7 @@ spec fn cents_counted(refunded: Refunded, payment: Reference) -> Int {
 
 pub type Response = at_once(Answer) | late(Answer) | silence
 
-pub fn Accounts.new() -> Accounts { Accounts { days: Map(), refunded: Map() } }
+pub fn Accounts.new() -> Accounts { Accounts { days: Map(), refunded: Map(), holds: Set() } }
 
 fn Payment.charge(self) -> Charge? {
   is_refund = @drawn_on is not none
@@ -91,16 +99,44 @@ pub fn Accounts.handle(edit self, request: Request) -> Response {
     if was is some(:taken(_) | :refunded(_)) { @charge(reference) == was }
   }
 
+  // A close is told of all that's charged on its day, and of every hold of any day.
+  claim if request is :reconcile(day) {
+    result is :at_once(:statement(statement)) and every reference: Reference {
+      charge = @charge(reference)
+      statement.get(reference)
+        == if reference.day == day or charge is some(:held(_)) { charge } else { none }
+    }
+  }
+
   match request {
     :authorize(reference, card, amount) => {
       edit day = @days.get_or_insert(reference.day, Day {})
-      day.screen(reference, card) else day.hold(reference, card, amount, none)
+      day.screen(reference, card) else day.hold(reference, card, amount, none, edit @holds)
     }
     :refund(reference, draw) => @refund(reference, draw)
-    :advise(reference, advice) =>
-      @days.get_or_insert(reference.day, Day {}).take_advice(reference, advice, edit @refunded)
-    :statement(day) => :at_once(:statement(@days.get(day)?.statement() else Map()))
+    :advise(reference, advice) => {
+      edit day = @days.get_or_insert(reference.day, Day {})
+      day.take_advice(reference, advice, edit @refunded, edit @holds)
+    }
+    :statement(day) => :at_once(:statement(@statement(day)))
+    :reconcile(day) => :at_once(:statement(@statement_with_holds(day)))
   }
+}
+
+fn Accounts.statement(self, day: Size) -> Statement { @days.get(day)?.statement() else Map() }
+
+fn Accounts.statement_with_holds(self, day: Size) -> Statement {
+  claim every reference: Reference {
+    result.get(reference)
+      == if reference.day == day or @holds.has(reference) { @charge(reference) } else { none }
+  }
+
+  var statement = @statement(day)
+  for reference in @holds {
+    statement[reference] = @charge(reference) else panic("a hold is a charge")
+  }
+
+  statement
 }
 
 fn Accounts.refund(edit self, reference: Reference, draw: Draw) -> Response {
@@ -111,10 +147,12 @@ fn Accounts.refund(edit self, reference: Reference, draw: Draw) -> Response {
   if draw.amount > left { return :at_once(:declined) }
 
   @refunded.get_or_insert(draw.payment, 0) += draw.amount
-  day.hold(reference, namesake, draw.amount, draw.payment)
+  day.hold(reference, namesake, draw.amount, draw.payment, edit @holds)
 }
 
 fn Day.statement(self) -> Statement {
+  claim every reference: Reference { result.get(reference) == @payments.get(reference)?.charge() }
+
   var statement: Statement = Map()
   for reference, payment in @payments { statement[reference] = payment.charge() else continue }
 
@@ -137,6 +175,7 @@ fn Day.hold(
   card: Str,
   amount: Amount,
   drawn_on: Reference?,
+  edit holds: Set<Reference>,
 ) -> Response {
   proved require @used.has(reference) and not @payments.has(reference)
   claim every payment: Reference {
@@ -146,6 +185,7 @@ fn Day.hold(
 
   reversals_to_ignore = if card == "stubborn" { stubborn_reversals } else { 0 }
   @payments[reference] = Payment { amount, drawn_on, standing: :held, reversals_to_ignore }
+  holds.add(reference)
   match card {
     "silent" | "stubborn" => :silence
     "late" => :late(:approved)
@@ -159,6 +199,7 @@ fn Day.take_advice(
   reference: Reference,
   advice: Advice,
   edit refunded: Refunded,
+  edit holds: Set<Reference>,
 ) -> Response {
   claim every source: Reference {
     @cents_refunded(source) <= (old self).cents_refunded(source)
@@ -181,5 +222,6 @@ fn Day.take_advice(
     }
   }
 
+  holds.swap_remove(reference)
   :at_once(:acknowledged)
 }

@@ -50,6 +50,7 @@ test "a long history of closed days is quick to replay" {
     expect accounts.handle(:statement(day)) is :at_once(:statement(statement))
       and statement.size == 1
       and statement[reference] == :taken(5)
+    expect accounts.handle(:reconcile(day)) == accounts.handle(:statement(day))
   }
 }
 
@@ -61,6 +62,7 @@ test "a long history of reversals is quick to replay, whatever the card" {
     _ = accounts.handle(:authorize(reference, card, 5))
     while accounts.handle(:advise(reference, :reverse)) is :silence {}
     expect accounts.handle(:statement(day)) == :at_once(:statement(Map()))
+    expect accounts.handle(:reconcile(day)) == :at_once(:statement(Map()))
   }
 }
 

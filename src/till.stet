@@ -197,7 +197,7 @@ pub fn Till.refund(edit self, terms: Terms) {
 }
 
 // Returns whether the processor agrees on every payment. The day closes either way, once any holds
-// that the till had forgotten are reversed.
+// that the till had forgotten, of whatever day, are reversed.
 pub fn Till.close_day(edit self) -> Bool {
   claim if succeeds {
     @saved.book.day == old @saved.book.day + 1 and @saved.book.sales.is_empty()
@@ -217,8 +217,9 @@ pub fn Till.close_day(edit self) -> Bool {
   @saved.book.check_finished()
 
   day = @saved.book.day
-  some(:statement(theirs)) = @ask(:statement(day)) else fail Obstacle.no_statement
+  some(:statement(heard)) = @ask(:reconcile(day)) else fail Obstacle.no_statement
   ours = closing.expected_statement(@saved.book)
+  theirs = closing.select(@saved.book, heard)
 
   // The report comes first, so that a power cut can't close the day with its differences unseen.
   io.write_stdout(closing.report(day, ours, theirs))
