@@ -1603,6 +1603,17 @@ test "the close reverses a held refund that the till forgot, which frees the mon
   })
 }
 
+test "another folder's journal doesn't refund its card from this folder's payment" with scenarios {
+  with_shop(() => {
+    expect run_command("run other", input: "sale 30\ncard ann\n").exit_code == 0
+    expect run_till("sale 30; card bob").exit_code == 0
+    write_file("shop/till.0", read_file_bytes("other/till.0") else panic("there's no journal"))
+    expect run_till("refund 1-1").stdout.lines()
+      == ["refund 1-2: 30.00 of sale 1-1", "1-2-1 ann -30.00: declined", "refund 1-2: canceled"]
+    expect statement_of(1).values() == [:taken(30)]
+  })
+}
+
 type Mishap = refund(Dollars, cut_before: Stage?) | close | restore(backup: u8)
 type Mishaps = List<Mishap> where it.size <= 10
 

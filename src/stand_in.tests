@@ -120,6 +120,15 @@ test "only money that was taken can be refunded" {
   expect accounts.handle(refund_of_first(2, 1)) == :at_once(:declined)
 }
 
+test "a refund is declined unless its card is exactly the one that paid, and uses nothing up" {
+  var accounts = paid_by("bob")
+  expect accounts.handle(refund_of_first(0, 5, "ann")) == :at_once(:declined)
+  expect accounts.handle(refund_of_first(1, 1, "Bob")) == :at_once(:declined)
+  expect accounts.handle(refund_of_first(2, 1, "refund-bob")) == :at_once(:declined)
+  expect accounts.handle(refund_of_first(3, 1, "refund-silent")) == :at_once(:declined)
+  expect accounts.handle(refund_of_first(4, 5, "bob")) == :at_once(:approved)
+}
+
 test "a refund can't be refunded" {
   var accounts = paid_by("ann")
   _ = accounts.handle(refund_of_first(0, 5))
