@@ -1,7 +1,7 @@
 // The stand-in processor's accounts. A few card names make it misbehave, as README.md lists.
 import ./money { Amount, Money }
 import ./protocol { Answer, Charge, Draw, Reference, Request, Statement }
-import ./sale { Advice }
+import ./sale { Advice, Card }
 
 const stubborn_reversals = 3
 
@@ -9,9 +9,10 @@ type Standing = held | taken | released
 
 // A card's payment, or a part of a refund.
 data Payment {
+  card: Card,
   amount: Amount,
   drawn_on: Reference?,  // For a refund, the payment that it gives back.
-  standing: Standing,
+  standing: Standing = :held,
   reversals_to_ignore: Size = 0,
 }
 
@@ -25,16 +26,19 @@ pub type Accounts { days: Map<Size, Day>, refunded: Refunded, holds: Set<Referen
     every reference, _ in day.payments { reference.day == number }
   }
   claim every reference: Reference {
-    @holds.has(reference) == (@days.get(reference.day) is some(day) and day.is_holding(reference))
+    @holds.has(reference) == (payment_in(@days, reference)?.standing == :held)
   }
 
   // No payment is refunded more than was taken in it, whatever the till has forgotten.
   claim every payment: Reference {
-    cents_refunded(@days, payment) <= cents_taken(@days, payment)
+    cents_refunded(@days, payment) == cents_counted(@refunded, payment)
   }
   claim every payment: Reference {
-    cents_counted(@refunded, payment) == cents_refunded(@days, payment)
+    cents_counted(@refunded, payment) <= cents_taken(@days, payment)
   }
+
+  // A payment is only refunded to the card that made it.
+  claim refunds_go_to_payers(@days)
 
 type Day {
   payments: Map<Reference, Payment> = Map(),
@@ -42,8 +46,17 @@ type Day {
 }
   claim every reference, _ in @payments { @used.has(reference) }
 
-spec fn Day.is_holding(self, reference: Reference) -> Bool {
-  @payments.get(reference)?.standing == :held
+spec fn payment_in(days: Map<Size, Day>, reference: Reference) -> Payment? {
+  (try days.get(reference.day)).payments.get(reference)
+}
+
+spec fn refunds_go_to_payers(days: Map<Size, Day>) -> Bool {
+  opaque
+  every reference: Reference {
+    if payment_in(days, reference) is some(refund) and refund.drawn_on is some(source) {
+      payment_in(days, source)?.card == refund.card
+    }
+  }
 }
 
 spec fn Payment.cents_refunded(self, payment: Reference) -> Int {
@@ -59,8 +72,7 @@ spec fn cents_refunded(days: Map<Size, Day>, payment: Reference) -> Int {
 }
 
 spec fn cents_taken(days: Map<Size, Day>, reference: Reference) -> Int {
-  day = days.get(reference.day) else return 0
-  payment = day.payments.get(reference) else return 0
+  payment = payment_in(days, reference) else return 0
   if payment.standing is :taken and payment.drawn_on is none { payment.amount.units } else { 0 }
 }
 
@@ -99,6 +111,23 @@ pub fn Accounts.handle(edit self, request: Request) -> Response {
     if was is some(:taken(_) | :refunded(_)) { @charge(reference) == was }
   }
 
+  // A payment or a refund has the card that its own request named, and draws on what that named.
+  claim every reference: Reference {
+    if payment_in(@days, reference) is some(payment) {
+      if payment_in(old @days, reference) is some(was) {
+        payment.card == was.card and payment.drawn_on == was.drawn_on
+      } else if payment.drawn_on is some(source) {
+        request == :refund(reference, Draw {
+          payment: source,
+          card: payment.card,
+          amount: payment.amount,
+        })
+      } else {
+        request == :authorize(reference, payment.card, payment.amount)
+      }
+    }
+  }
+
   // A close is told of all that's charged on its day, and of every hold of any day.
   claim if request is :reconcile(day) {
     result is :at_once(:statement(statement)) and every reference: Reference {
@@ -111,7 +140,8 @@ pub fn Accounts.handle(edit self, request: Request) -> Response {
   match request {
     :authorize(reference, card, amount) => {
       edit day = @days.get_or_insert(reference.day, Day {})
-      day.screen(reference, card) else day.hold(reference, card, amount, none, edit @holds)
+      payment = Payment { card, amount, drawn_on: none }
+      day.screen(reference, card) else day.hold(reference, payment, card, edit @holds)
     }
     :refund(reference, draw) => @refund(reference, draw)
     :advise(reference, advice) => {
@@ -147,7 +177,19 @@ fn Accounts.refund(edit self, reference: Reference, draw: Draw) -> Response {
   if draw.amount > left { return :at_once(:declined) }
 
   @refunded.get_or_insert(draw.payment, 0) += draw.amount
-  day.hold(reference, namesake, draw.amount, draw.payment, edit @holds)
+  part = Payment { card: draw.card, amount: draw.amount, drawn_on: draw.payment }
+  response = day.hold(reference, part, namesake, edit @holds)
+
+  // The new part is all that has changed.
+  prove every other: Reference {
+    other == reference or payment_in(@days, other) == payment_in(old @days, other)
+  }
+
+  prove every source: Reference {
+    cents_refunded(@days, source) == cents_refunded(old @days, source) + part.cents_refunded(source)
+  }
+
+  response
 }
 
 fn Day.statement(self) -> Statement {
@@ -172,21 +214,19 @@ fn Day.screen(edit self, reference: Reference, card: Str) -> Response? {
 fn Day.hold(
   edit self,
   reference: Reference,
-  card: Str,
-  amount: Amount,
-  drawn_on: Reference?,
+  payment: Payment,
+  acts_like: Str,
   edit holds: Set<Reference>,
 ) -> Response {
   proved require @used.has(reference) and not @payments.has(reference)
-  claim every payment: Reference {
-    @cents_refunded(payment)
-      == (old self).cents_refunded(payment) + if drawn_on == payment { amount.units } else { 0 }
+  claim every source: Reference {
+    @cents_refunded(source) == (old self).cents_refunded(source) + payment.cents_refunded(source)
   }
 
-  reversals_to_ignore = if card == "stubborn" { stubborn_reversals } else { 0 }
-  @payments[reference] = Payment { amount, drawn_on, standing: :held, reversals_to_ignore }
+  reversals_to_ignore = if acts_like == "stubborn" { stubborn_reversals } else { 0 }
+  @payments[reference] = Payment { ..payment, reversals_to_ignore }
   holds.add(reference)
-  match card {
+  match acts_like {
     "silent" | "stubborn" => :silence
     "late" => :late(:approved)
     else => :at_once(:approved)
