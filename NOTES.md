@@ -20,8 +20,8 @@ None.
 10. After any refused line, no card is asked to pay the open bill until it's resumed.
 11. No day closes while the processor has a hold, of any day, that the till has nothing for.
 12. A reversal never gives back money that was taken, and never undoes a confirmed refund.
-13. A refund goes only to a card that paid that sale, and no payment is ever refunded more than it
-    paid, across restarts, closes and restored backups of the till.
+13. A payment is only refunded to the card that made it, and never by more than it paid, across
+    restarts, closes, restored backups of the till and another folder's till journal.
 14. A refund is given in full, with its receipt, or every part that may have been approved is
     reversed until that's acknowledged. Rules 1, 5, 7, 8 and 11 hold of refunds and their parts too.
 15. A refused `refund` line saves nothing and sends nothing.
@@ -39,6 +39,7 @@ None.
 - With NAME, `only 5.00 is left to refund` counts just that card's payments.
 - What's left to refund goes by the till's own journal. A till that has forgotten a refund may ask
   for too much, which the stand-in declines. A smaller AMOUNT can still be refunded.
+- The stand-in drops a `refund-lost` part before it looks at its card or its amount.
 - A sale that the till's journal has lost can't be refunded.
 - Unacknowledged reversals and confirmations are all sent again at each start and each close. In
   between, the till tries them in turn every 5 seconds. They don't stop new sales.

@@ -119,7 +119,8 @@ If a part is declined or unanswered, the whole refund is canceled and reversed, 
 refunded later. Retries, restarts and copies of receipts are as for sales. A refund counts on the
 day when it's made, as in `till: 4.00 in 1 payment, less 25.00 in 2 refunds, net -21.00`.
 
-The stand-in keeps its own count, and declines a part that's for more than is left of its payment.
+The stand-in keeps its own count, and declines a part that's for more than is left of its payment,
+or whose card isn't exactly the one that made it.
 
 ## Limits
 - The till can't know whether a hold that it has forgotten had paid a bill. A close reverses it
@@ -185,6 +186,8 @@ back. A *statement* is one side's list of a day's payments and refunds.
 - In the stand-in's accounts, a payment's held and confirmed refunds never add up to more than was
   taken in it, whatever it's sent. So that still holds if you restore just the till's journal from a
   backup. Restoring the whole folder makes the stand-in forget its later refunds too.
+- In those accounts, a payment is only refunded to the card that made it, whatever the stand-in is
+  sent. So that holds even with another folder's till journal.
 - A refund ends either approved in full and with its receipt, or canceled. Either way, each
   confirmation or reversal that it owes has been sent. It never asks to charge a card.
 - No refund begins while a bill is open, or while its sale or another refund of it is in doubt. One

@@ -172,9 +172,10 @@ fn Accounts.statement_with_holds(self, day: Size) -> Statement {
 fn Accounts.refund(edit self, reference: Reference, draw: Draw) -> Response {
   namesake = draw.card.strip_prefix("refund-") else ""
   left = @left_to_refund(draw.payment)
+  is_payer = @days.get(draw.payment.day)?.payments.get(draw.payment)?.card == draw.card
   edit day = @days.get_or_insert(reference.day, Day {})
   if day.screen(reference, namesake) is some(response) { return response }
-  if draw.amount > left { return :at_once(:declined) }
+  if not is_payer or draw.amount > left { return :at_once(:declined) }
 
   @refunded.get_or_insert(draw.payment, 0) += draw.amount
   part = Payment { card: draw.card, amount: draw.amount, drawn_on: draw.payment }
