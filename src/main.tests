@@ -586,6 +586,74 @@ test "a reversal is repeated at each start until it's acknowledged" with scenari
   })
 }
 
+test "while the processor hangs, each card takes no longer than the first" with scenarios {
+  with_processor(
+    _ => "",
+    () => {
+      process = start_command("run shop --timeout 500ms")
+      process.type_text("sale 9\ncard ann\ncard bob\ncard cat\ncard dan\nabandon\n")
+      process.close_input()
+
+      // Each card waits for its request and its own reversal.
+      expect process.wait_for_exit(4.4s) == 1
+      expect requests_heard().size == 8
+    },
+  )
+}
+
+test "a card, a total, an abandon and the input's end don't show an earlier reversal again"
+    with scenarios {
+  with_shop(() => {
+    first = run_till(
+      "sale 9; card stubborn; card ann 4; abandon; sale 6; card stubborn; card bob 2; total 2",
+      "--timeout 500ms",
+    )
+    expect first.stdout.trim() == """
+      sale 1-1: 9.00 due
+      1-1-1 stubborn 9.00: no answer
+      1-1-1 stubborn 9.00: in doubt, will reverse it again
+      sale 1-1: 9.00 due
+      1-1-2 ann 4.00: approved
+      sale 1-1: 5.00 due
+      sale 1-1: canceled
+      1-1-2 ann 4.00: reversed
+      sale 1-2: 6.00 due
+      1-2-1 stubborn 6.00: no answer
+      1-2-1 stubborn 6.00: in doubt, will reverse it again
+      sale 1-2: 6.00 due
+      1-2-2 bob 2.00: approved
+      sale 1-2: 4.00 due
+      sale 1-2: total corrected from 6.00 to 2.00
+      1-2-2 bob 2.00: confirmed
+      --------------------------------
+      RECEIPT 1-2
+      bob                         2.00
+      TOTAL                       2.00
+      --------------------------------
+      sale 1-1: in doubt until the next start
+      sale 1-2: in doubt until the next start
+      """
+    expect first.exit_code == 1 and first.stderr == ""
+
+    second = run_till("sale 3; card stubborn", "--timeout 500ms")
+    expect second.stdout.trim() == """
+      sale 1-1: left unfinished, decided to cancel
+      1-1-1 stubborn 9.00: in doubt, will reverse it again
+      sale 1-2: left unfinished, decided to reverse
+      1-2-1 stubborn 6.00: in doubt, will reverse it again
+      sale 1-3: 3.00 due
+      1-3-1 stubborn 3.00: no answer
+      1-3-1 stubborn 3.00: in doubt, will reverse it again
+      sale 1-3: 3.00 due
+      sale 1-3: canceled
+      sale 1-1: in doubt until the next start
+      sale 1-2: in doubt until the next start
+      sale 1-3: in doubt until the next start
+      """
+    expect second.exit_code == 1 and second.stderr == ""
+  })
+}
+
 test "a later sale that goes well doesn't hide one that's in doubt" with scenarios {
   with_shop(() => {
     result = run_till("sale 5; card stubborn; abandon; sale 7; card ann", "--timeout 1s")
