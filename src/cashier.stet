@@ -5,7 +5,7 @@ import server/wal
 import ./link { Link }
 import ./money { Amount }
 import ./refund { Denial, SaleId, Terms }
-import ./rules { has_lost_no_save, is_new, is_saved_first, uses_new_references }
+import ./rules { has_lost_no_save, is_new, is_repeat, is_saved_first, uses_new_references }
 import ./sale { Card, Refusal }
 import ./book { Unfinished }
 import ./saved_book { SavedBook }
@@ -71,6 +71,11 @@ fn obey(edit till: Till, line: Str) -> LogLine? {
   claim uses_new_references(old till.saved.book, till.saved.book)
   claim before Link.ask(_, request) {
     has_lost_no_save() and is_saved_first(request) and is_new(request, old till.saved.book)
+  }
+
+  // No line but a close keeps the cashier waiting for what was already owed.
+  claim before Link.ask(_, request) {
+    if is_repeat(request, old till.saved.book) { line.words().list() is ["close"] }
   }
 
   // A line that may be cut short saves and sends nothing.

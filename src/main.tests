@@ -2113,3 +2113,41 @@ test "corrections match a model that only counts what's been paid" (moves: Moves
     expect close.exit_code == 0 and close.stdout.contains("processor: {takings}.00 in")
   })
 }
+
+table Attempt     | line: Str {
+  sale            | "sale 3"
+  good_card       | "card ann 1"
+  unanswered_card | "card bob"
+  total           | "total 2"
+  resume          | "resume"
+  abandon         | "abandon"
+}
+
+type Attempts = List<Attempt> where it.size <= 20
+
+// Approves ann's card, and ignores every other call.
+fn respond_only_to_ann(call: Call) -> Text? {
+  if call.request is :authorize(_, "ann", _) { reply_line(call.trace, :approved) } else { "" }
+}
+
+test "lines send each confirmation and reversal just once, and a start sends them all again" (
+  attempts: Attempts,
+  is_cut: Bool,
+) with scenarios {
+  with_processor(respond_only_to_ann, () => {
+    // With this timeout, a run ends before its first round of retries.
+    lines = "sale 3; card bob;" + attempts.map(attempt => attempt.line).join(";")
+    run = run_till(lines, "--timeout 10ms {if is_cut { "--cut-before abandoned" } else { "" }}")
+    heard = requests_heard()
+    asked = heard.filter_map(request => if request is :authorize(key, _, _) { key } else { none })
+    expect heard.all(request => heard.count(other => other == request) == 1)
+    if run.exit_code != 137 { expect Set.of(advised(heard)) == Set.of(asked) }
+
+    expect run_till("", "--timeout 10ms").exit_code == 1
+    expect advised(requests_heard()[heard.size..]) == asked
+  })
+}
+
+fn advised(requests: [Request]) -> List<Reference> {
+  requests.filter_map(request => if request is :advise(reference, _) { reference } else { none })
+}

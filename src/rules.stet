@@ -85,6 +85,11 @@ pub spec fn has_settled(book: Book, at: Size) -> Bool {
     }
 }
 
+// Whether this is a confirmation or a reversal that was already owed in this earlier book.
+pub spec fn is_repeat(request: Request, was: Book) -> Bool {
+  request is :advise(reference, advice) and was.owes(reference, advice)
+}
+
 pub spec fn was_sent(reference: Reference, advice: Advice) -> Bool {
   any Link.ask(_, request) returned _ {
     request is :advise(named, sent) and named == reference and sent == advice

@@ -9,8 +9,8 @@ import ./protocol { Answer, Draw, Reference, Request }
 import ./receipt
 import ./refund { Terms }
 import ./rules {
-  has_lost_no_save, has_settled, is_new, is_receipt_for, is_saved_first, uses_new_references,
-  was_reversed, was_sent,
+  has_lost_no_save, has_settled, is_new, is_receipt_for, is_repeat, is_saved_first,
+  uses_new_references, was_reversed, was_sent,
 }
 import ./sale { Advice, Card, Sale, SaleStage, Step }
 import ./saved_book { SavedBook }
@@ -277,6 +277,8 @@ pub fn Till.shut_down(edit self) -> Bool {
   claim if succeeds {
     result == @saved.book.sales.all(sale => sale.recovery() is none)
   }
+
+  claim before Link.ask(_, request) { not is_repeat(request, old @saved.book) }
 
   if @saved.book.open_sale() is some(at) { @cancel(at) }
   for at, sale in @saved.book.sales {
