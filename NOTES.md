@@ -41,8 +41,9 @@ None.
   for too much, which the stand-in declines. A smaller AMOUNT can still be refunded.
 - The stand-in drops a `refund-lost` part before it looks at its card or its amount.
 - A sale that the till's journal has lost can't be refunded.
-- Unacknowledged reversals and confirmations are all sent again at each start and each close. In
-  between, the till tries them in turn every 5 seconds. They don't stop new sales.
+- Unacknowledged reversals and confirmations are all sent again at each start and each `close`, even
+  one that's then refused. In between, the till tries them in turn every 5 seconds. No other line
+  sends or shows them again, and nor does the end of the input. They don't stop new sales.
 - A refused line changes no bill, and the lines after it still run. A pause doesn't hold up
   reversals, and isn't in the journal.
 - A restart cancels a partly paid bill, and doesn't let the cashier finish it.

@@ -163,9 +163,11 @@ back. A *statement* is one side's list of a day's payments and refunds.
   a paid bill in the book, of whatever day.
 - Giving up on a request marks it for reversal, and abandoning a bill marks every part that may have
   been approved. Only its own acknowledgment ends a reversal.
-- After a card or an `abandon`, each confirmation and reversal that the bill owes has been sent. Each
-  round of retries sends at least the one whose turn it is. "Sent" means that the till tried to
-  write it to the processor's pipe, or else couldn't start the processor.
+- After a card, an `abandon` or the end of the input, each confirmation and reversal that it newly
+  made owed has been sent. Each round of retries sends at least the one whose turn it is. "Sent"
+  means that the till tried to write it to the processor's pipe, or else couldn't start the
+  processor.
+- No line but `close` sends one that was already owed, and nor does the end of the input.
 - Once the stand-in's accounts have a payment as taken, or a refund part as confirmed, no reversal
   or other request undoes it.
 - A run never counts as having gone well while a sale is unfinished.

@@ -579,7 +579,7 @@ test "a reversal is repeated at each start until it's acknowledged" with scenari
     first = run_till("sale 5; card stubborn; card ann", "--timeout 1s")
     expect first.exit_code == 1
     expect first.stdout.ends_with("sale 1-1: in doubt until the next start\n")
-    expect run_till("").exit_code == 1
+    for _ in 0..2 { expect run_till("").exit_code == 1 }
     expect run_till("") == CommandResult {
       stdout: "sale 1-1: left unfinished, decided to reverse\n1-1-1 stubborn 5.00: reversed\n",
     }
@@ -1046,9 +1046,13 @@ test "a power cut after the report leaves the day to be closed again" with scena
 
 test "the day can't close with a sale open or in doubt" with scenarios {
   with_shop(() => {
-    result = run_till("sale 5; close; resume; card stubborn; abandon; close; close", "--timeout 1s")
-    expect result.stderr.lines()
-      == ["till: line 2: sale 1-1 is still open", "till: line 6: sale 1-1 is still in doubt"]
+    result =
+      run_till("sale 5; close; resume; card stubborn; abandon; close; close; close", "--timeout 1s")
+    expect result.stderr.lines() == [
+      "till: line 2: sale 1-1 is still open",
+      "till: line 6: sale 1-1 is still in doubt",
+      "till: line 7: sale 1-1 is still in doubt",
+    ]
     expect result.stdout.contains("1-1-1 stubborn 5.00: reversed\ntotals for day 1")
     expect result.stdout.count("totals") == 1
   })
@@ -2135,15 +2139,15 @@ test "lines send each confirmation and reversal just once, and a start sends the
   is_cut: Bool,
 ) with scenarios {
   with_processor(respond_only_to_ann, () => {
-    // With this timeout, a run ends before its first round of retries.
+    // This timeout lets the fake save each call, and a run still ends before its first retry.
     lines = "sale 3; card bob;" + attempts.map(attempt => attempt.line).join(";")
-    run = run_till(lines, "--timeout 10ms {if is_cut { "--cut-before abandoned" } else { "" }}")
+    run = run_till(lines, "--timeout 50ms {if is_cut { "--cut-before abandoned" } else { "" }}")
     heard = requests_heard()
     asked = heard.filter_map(request => if request is :authorize(key, _, _) { key } else { none })
     expect heard.all(request => heard.count(other => other == request) == 1)
     if run.exit_code != 137 { expect Set.of(advised(heard)) == Set.of(asked) }
 
-    expect run_till("", "--timeout 10ms").exit_code == 1
+    expect run_till("", "--timeout 50ms").exit_code == 1
     expect advised(requests_heard()[heard.size..]) == asked
   })
 }

@@ -9,8 +9,8 @@ import ./protocol { Answer, Draw, Reference, Request }
 import ./receipt
 import ./refund { Terms }
 import ./rules {
-  has_lost_no_save, has_settled, is_new, is_receipt_for, is_repeat, is_saved_first,
-  uses_new_references, was_reversed, was_sent,
+  has_lost_no_save, has_settled, has_settled_except, has_settled_since, is_new, is_receipt_for,
+  is_repeat, is_saved_first, uses_new_references, was_reversed, was_sent,
 }
 import ./sale { Advice, Card, Sale, SaleStage, Step }
 import ./saved_book { SavedBook }
@@ -23,6 +23,11 @@ pub type Till {
 }
   claim every method except [resume, abandon_sale] {
     if old @is_paused { @is_paused }
+  }
+
+  // Only a start, a retry and a close, with their helpers, send what was already owed.
+  claim every method except [recover, retry, close_day, cancel, settle, advise, ask] {
+    before Link.ask(_, request) { not is_repeat(request, old @saved.book) }
   }
 
   // These carry the rules in main.stet through each method, and through the loops that call it.
@@ -110,16 +115,17 @@ pub fn Till.correct_total(edit self, total: Amount) {
   claim if succeeds {
     @saved.book.sales.last()?.total == total
       and if @saved.book.open_sale() is none {
-        has_settled(@saved.book, @saved.book.sales.size - 1)
+        has_settled_since(old @saved.book, @saved.book)
           and @saved.book.sales.last()?.stage == :printed
       }
   }
 
   at = @unpaused_sale()
   previous = @saved.book.sales[at].total
+  earlier = @saved.book.advices_owed(at)
   @saved.record(:stepped(at, :corrected(total)))
   @show_sale(at, "total corrected from {previous} to {total}")
-  if @saved.book.sales[at].stage.is_paid { @settle(at) } else { @show_due(at) }
+  if @saved.book.sales[at].stage.is_paid { @settle(at, earlier) } else { @show_due(at) }
 }
 
 // Keeps any open bill from taking cards or corrections, until it's resumed.
@@ -134,7 +140,7 @@ pub fn Till.resume(edit self) {
 
 // Asks a card for an amount, or for all that's due.
 pub fn Till.take_card(edit self, card: Card, share: Amount?) {
-  claim if succeeds { has_settled(@saved.book, @saved.book.sales.size - 1) }
+  claim if succeeds { has_settled_since(old @saved.book, @saved.book) }
 
   // No other card is asked, and no other amount.
   claim before Link.ask(_, request) {
@@ -149,18 +155,19 @@ pub fn Till.take_card(edit self, card: Card, share: Amount?) {
 
   at = @unpaused_sale()
   amount: Amount = share else @saved.book.sales[at].due
+  earlier = @saved.book.advices_owed(at)
   @request_approval(at, card, amount)
-  @settle(at)
+  @settle(at, earlier)
   if @saved.book.open_sale() == at { @show_due(at) }
 }
 
 pub fn Till.abandon_sale(edit self) {
   claim if succeeds {
-    @saved.book.sales.last()?.stage == :canceled
-      and has_settled(@saved.book, @saved.book.sales.size - 1)
+    @saved.book.sales.last()?.stage == :canceled and has_settled_since(old @saved.book, @saved.book)
   }
 
-  @cancel(@open_sale())
+  at = @open_sale()
+  @cancel(at, earlier: @saved.book.advices_owed(at))
   @is_paused = false
 }
 
@@ -269,7 +276,7 @@ pub fn Till.shut_down(edit self) -> Bool {
   claim if succeeds {
     every at, was in old @saved.book.sales {
       if was.stage is :open {
-        @saved.book.sales[at].stage is :canceled and has_settled(@saved.book, at)
+        @saved.book.sales[at].stage is :canceled and has_settled_since(old @saved.book, @saved.book)
       }
     }
   }
@@ -278,9 +285,7 @@ pub fn Till.shut_down(edit self) -> Bool {
     result == @saved.book.sales.all(sale => sale.recovery() is none)
   }
 
-  claim before Link.ask(_, request) { not is_repeat(request, old @saved.book) }
-
-  if @saved.book.open_sale() is some(at) { @cancel(at) }
+  if @saved.book.open_sale() is some(at) { @cancel(at, earlier: @saved.book.advices_owed(at)) }
   for at, sale in @saved.book.sales {
     if sale.is_in_doubt() { @show_sale(at, "in doubt until the next start") }
   }
@@ -323,12 +328,17 @@ fn Till.request_approval(edit self, at: Size, card: Card, amount: Amount) {
   }
 }
 
-fn Till.cancel(edit self, at: Size) {
+fn Till.cancel(edit self, at: Size, earlier: [(Reference, Advice)] = []) {
   proved require at < @saved.book.sales.size and @saved.book.sales[at].due > 0
   claim @saved.book.matches_except(old @saved.book, at)
-  claim before Link.ask(_, request) { request is :advise(_, _) }
+  claim before Link.ask(_, request) {
+    request is :advise(reference, advice)
+      and reference.sale == at
+      and not earlier.has((reference, advice))
+  }
+
   claim if succeeds {
-    has_settled(@saved.book, at) and @saved.book.sales[at].stage is :canceled
+    has_settled_except(@saved.book, at, earlier) and @saved.book.sales[at].stage is :canceled
   }
 
   if @saved.book.sales[at].stage is :open {
@@ -336,22 +346,30 @@ fn Till.cancel(edit self, at: Size) {
     @show_sale(at, "canceled")
   }
 
-  @settle(at)
+  @settle(at, earlier)
 }
 
 // Sends what the processor is owed for a sale, and prints what the customer is owed. A receipt
 // comes out even if the processor is silent, since a sale is final once its last approval is saved.
-fn Till.settle(edit self, at: Size) {
+// The `earlier` advices are left to the retries, so that a line doesn't wait for each of them
+// again.
+fn Till.settle(edit self, at: Size, earlier: [(Reference, Advice)] = []) {
   claim @saved.book.matches_except(old @saved.book, at)
-  claim before Link.ask(_, request) { request is :advise(_, _) }
+  claim before Link.ask(_, request) {
+    request is :advise(reference, advice)
+      and reference.sale == at
+      and not earlier.has((reference, advice))
+  }
+
   claim succeeds or fails error.Error or fails io.Error
   claim @saved.book.sales.get(at)?.total == (old @saved.book).sales.get(at)?.total
-  claim if succeeds { has_settled(@saved.book, at) }
+  claim if succeeds { has_settled_except(@saved.book, at, earlier) }
   claim if succeeds {
     was = (old @saved.book).sales[at].stage
     @saved.book.sales[at].stage == if was.is_paid { :printed } else { was }
   }
 
+  skipped = Set.of(earlier)
   owed = @saved.book.advices_owed(at)
   prove every item in owed {
     owed.has((item.0, item.1)) and @saved.book.owes(item.0, item.1)
@@ -362,7 +380,10 @@ fn Till.settle(edit self, at: Size) {
     invariant @saved.book.matches_except(old @saved.book, at)
     invariant @saved.book.sales[at].stage == (old @saved.book).sales[at].stage
     invariant @saved.book.sales[at].total == (old @saved.book).sales[at].total
-    invariant every done in 0..turn { was_sent(owed[done].0, owed[done].1) }
+    invariant every done in 0..turn {
+      was_sent(owed[done].0, owed[done].1) or earlier.has(owed[done])
+    }
+
     invariant every other: Reference {
       every kind: Advice {
         if @saved.book.owes(other, kind) { (old @saved.book).owes(other, kind) }
@@ -371,6 +392,7 @@ fn Till.settle(edit self, at: Size) {
 
     invariant uses_new_references(old @saved.book, @saved.book) and has_lost_no_save()
 
+    if skipped.has((reference, advice)) { continue }
     if not @advise(reference, advice) {
       @show_part(reference, "in doubt, will {advice.name} it again")
     }
@@ -384,6 +406,7 @@ fn Till.advise(edit self, reference: Reference, advice: Advice) -> Bool {
   require @saved.book.sales[reference.sale].advice_owed(reference.part) == advice
   proved require @saved.book.owes(reference, advice)
   claim was_sent(reference, advice)
+  claim succeeds or fails error.Error or fails io.Error
   claim @saved.book.matches_except(old @saved.book, reference.sale)
   claim @saved.book.sales[reference.sale].stage == (old @saved.book).sales[reference.sale].stage
   claim @saved.book.sales[reference.sale].total == (old @saved.book).sales[reference.sale].total
@@ -451,6 +474,9 @@ fn Till.print_receipt(edit self, at: Size) {
   claim @saved.book.sales[at].parts == (old @saved.book).sales[at].parts
   claim @saved.book.sales[at].total == (old @saved.book).sales[at].total
   claim if succeeds { @saved.book.sales[at].stage is :printed }
+  claim if (old @saved.book).sales[at].stage is :paid | :printing {
+    succeeds or fails error.Error or fails io.Error
+  }
 
   // One receipt comes out, and only for a bill that's paid.
   claim io.write_stdout.calls.size <= 1
