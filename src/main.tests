@@ -1102,6 +1102,13 @@ test "the journal shows each stage, even while the till is running" with scenari
   })
 }
 
+test "the error for a missing journal names its folder" with scenarios {
+  with_machine(() => {
+    expect run_command("journal nope")
+      == CommandResult { exit_code: 3, stderr: "till: \"nope\": the till's journal is missing\n" }
+  })
+}
+
 // Restarts the till until it's content, and then compares the first day's receipts with what the
 // processor charged. `printed` is all the output so far, and every bill is for `total`. Any refund
 // is for all of the first. Returns the positions of the sales and refunds that went through.

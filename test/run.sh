@@ -78,3 +78,9 @@ LC_ALL=C sed -i 's/ann/eve/' damaged/till.0
 expect_exit 3 "$PROGRAM" run damaged < close
 expect_text err damaged
 [ ! -s out ]
+
+# Output that can't be written has the same exit code for `journal` as for `run`.
+to_full_disk() { "$@" > /dev/full; }
+expect_exit 3 to_full_disk "$PROGRAM" run shop < sale
+expect_exit 3 to_full_disk "$PROGRAM" journal shop
+expect_text err 'the disk is full'
