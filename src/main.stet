@@ -124,6 +124,9 @@ claim never uses files except [
   processor.serve,
 ]
 
+// A command's output only goes through calls that fail if it's lost, so main chooses the exit code.
+claim never uses Console except [io.write_stdout, io.with_stdout, cli.read, cli.report]
+
 // After a failed save the book is ahead of the journal, so nothing more is saved, sent or printed.
 claim before SavedBook.record { rules.has_lost_no_save() }
 claim before Link.ask { rules.has_lost_no_save() }

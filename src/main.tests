@@ -1109,6 +1109,69 @@ test "the error for a missing journal names its folder" with scenarios {
   })
 }
 
+table Trouble  | why: Str {
+  missing      | "is missing"
+  damaged      | "is damaged. Keep till.0 and till.1 unchanged, and restore a backup"
+  in_use       | "is in use by another process"
+  in_a_file    | "can't be there, since that is not a folder"
+  below_a_file | "can't be there, since that is not a folder"
+}
+
+test "whatever stops a command from using the journal, it names the folder and says why"
+    with scenarios {
+  (command, trouble) = (each("run", "journal"), each(Trouble.all))
+  folder = each("town/shop", "town/café")
+  with_machine(() => {
+    match trouble {
+      :missing => {}
+      :damaged => {
+        expect run_command("run {folder}", input: "sale 5\ncard ann\n").exit_code == 0
+        damage("{folder}/till.0")
+      }
+      :in_use => {
+        _ = start_command("run {folder}")
+        wait(1s)
+      }
+      :in_a_file => write_file(folder, "")
+      :below_a_file => write_file("town", "")
+    }
+
+    // A till starts a journal that's missing, and `journal` can read one that's in use.
+    result = run_command("{command} {folder}")
+    if (command, trouble) is ("run", :missing) | ("journal", :in_use) {
+      expect result.exit_code == 0
+    } else {
+      stderr = "till: \"{folder}\": the till's journal {trouble.why}\n"
+      expect result == CommandResult { exit_code: 3, stderr }
+    }
+  })
+}
+
+fn damage(path: Str) {
+  journal = read_file_bytes(path) else panic("there's no journal")
+  write_file(path, journal.replace("ann", "eve"))
+}
+
+test "the stand-in's own damaged journal isn't blamed on the till's" with scenarios {
+  with_shop(() => {
+    expect run_till("sale 5; card ann").exit_code == 0
+    damage("shop/processor.0")
+    expect run_till("close").stderr
+      .starts_with("till: \"shop\": the processor's journal is damaged")
+  })
+}
+
+test "a till that can't save names the folder too" with scenarios {
+  with_shop(() => {
+    process = start_command("run shop")
+    wait(1s)
+    main_host().edit_disk(disk => disk.syncs_before_failure = 0)
+    process.type_text("sale 5\n")
+    expect process.wait_for_exit(1m) == 3
+    expect process.stderr().contains("till: \"shop\": the till's journal ")
+  })
+}
+
 // Restarts the till until it's content, and then compares the first day's receipts with what the
 // processor charged. `printed` is all the output so far, and every bill is for `total`. Any refund
 // is for all of the first. Returns the positions of the sales and refunds that went through.

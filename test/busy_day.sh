@@ -17,3 +17,10 @@ tail -n 4 out | tr -d , | grep -F "processor: $((sold * 3)).00 in $((sold * 2)) 
 
 # No receipt came out twice without being marked as a copy.
 [ -z "$(grep -x 'RECEIPT [0-9-]*' out | sort | uniq -d)" ]
+
+# A listing that's longer than any buffer exits with 3 if it's lost, or quietly for a closed pipe.
+{ "$PROGRAM" journal shop 2> err || echo $? > full; } > /dev/full
+[ "$(cat full)" = 3 ]
+{ "$PROGRAM" journal shop 2> err || echo $? > closed; } | head -n 1
+[ "$(cat closed)" = 141 ]
+[ ! -s err ]
