@@ -64,4 +64,3 @@ None.
 - Closed days aren't trimmed from the journals.
 - A torn last record of a journal is dropped, and earlier damage stops the till from starting. A
   journal that has lost its end is taken as it is, and a missing one starts again at day 1.
-- If `journal` can't print, it exits with 141 for a closed pipe, and otherwise with 101.

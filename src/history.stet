@@ -1,11 +1,13 @@
 // Shows the till's journal, with a line for each stage that was saved.
+import io
 import ./book { Book, Event, stage_of }
 import ./saved_book
 
 pub fn print(folder: Path) {
-  saved_book.each_event(folder, (book, event) => {
-    Console.print("{stage_of(event).name.pad_end(10)} {subject(book, event)}")
-  })
+  io.with_stdout(add => saved_book.each_event(folder, (book, event) => {
+    // A replay can't pass a failure on, but `with_stdout` fails at the end if any line was lost.
+    add("{stage_of(event).name.pad_end(10)} {subject(book, event)}\n") catch _ {}
+  }))
 }
 
 // `book` has already had the event applied.

@@ -6,6 +6,8 @@ import ./journal
 import ./protocol { Call, Reply, Request }
 import ./stand_in { Accounts }
 
+const journal_name: Literal = "processor"
+
 // Serves until the input ends.
 pub fn serve(folder: Path) {
   // The copy that an interrupted till started may take a moment to die.
@@ -13,7 +15,7 @@ pub fn serve(folder: Path) {
   _lock = io.lock("{folder}/processor.lock")
 
   var accounts = Accounts()
-  var log = journal.open(folder, "processor", record => {
+  var log = journal.open(folder, journal_name, record => {
     _ = accounts.handle(bytes.try_decode<Request>(record) else return false)
     true
   })
@@ -21,7 +23,7 @@ pub fn serve(folder: Path) {
   var held_back = ""  // Late replies, which go out just before the next one.
   io.each_stdin_line(line => {
     call = json.decode<Call>(line)
-    log.append(bytes.encode(call.request))
+    log.append(bytes.encode(call.request)) catch e { fail journal.explain(e, folder, journal_name) }
     match accounts.handle(call.request) {
       :at_once(answer) => io.write_stdout(replace(edit held_back, "") + reply_line(call, answer))
       :late(answer) => held_back += reply_line(call, answer)

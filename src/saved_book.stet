@@ -5,11 +5,12 @@ import server/wal
 import ./book { Book, Event, Stage, stage_of }
 import ./journal
 
-const journal_name = "till"
+const journal_name: Literal = "till"
 const killed_exit_code: u8 = 137
 
 pub type SavedBook {
   pub readonly book: Book,
+  folder: Path,
   log: wal.BlockingLog,
   cut_before: Stage?,
   events: Events,  // Those that the log had at the start, and those that it has been given since.
@@ -44,7 +45,7 @@ pub fn SavedBook.open(folder: Path, cut_before: Stage?) -> SavedBook {
     true
   })
 
-  SavedBook { book, log, cut_before, events }
+  SavedBook { book, folder, log, cut_before, events }
 }
 
 // An event that the book refuses isn't saved. If the disk fails, the book may be ahead of the
@@ -68,7 +69,7 @@ pub fn SavedBook.record(edit self, event: Event) {
   @book.apply(event)
   @events = followed_by(@events, event)
   if @cut_before == stage_of(event) { tasks.quit(killed_exit_code) }
-  @log.append(bytes.encode(event))
+  @log.append(bytes.encode(event)) catch e { fail journal.explain(e, @folder, journal_name) }
 }
 
 // Returns none if the record isn't an event that the book accepts.
@@ -92,5 +93,7 @@ pub fn each_event(folder: Path, visit: fn(Book, Event)) {
     event = replay(edit book, record) else return false
     visit(book, event)
     true
-  })
+  }) catch e {
+    fail journal.explain(e, folder, journal_name)
+  }
 }
