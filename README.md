@@ -124,6 +124,10 @@ The stand-in keeps its own count, and declines a part that's for more than is le
 or whose card isn't exactly the one that made it.
 
 ## Limits
+- After a restored backup, numbers are reused, so good cards may be declined and receipts may share
+  a number. Before selling, close each day that had been used.
+- A close compares numbers and amounts, not cards, and lists taken money only for its own day.
+- A receipt or report that's lost after it was written can't be printed again.
 - The till can't know whether a hold that it has forgotten had paid a bill. A close reverses it
   anyway, so after you restore an old journal, a customer may have a receipt and not be charged,
   or not be refunded in full.
