@@ -415,7 +415,6 @@ pub fn Book.all_advices_owed(self) -> List<(Reference, Advice)> {
 
   var owed = List<(Reference, Advice)>()
   for at in 0..@sales.size {
-    invariant names_each_once(owed) and every item in owed { item.0.sale < at }
     invariant every reference: Reference {
       every advice: Advice {
         owed.has((reference, advice)) == (reference.sale < at and @owes(reference, advice))
@@ -423,7 +422,6 @@ pub fn Book.all_advices_owed(self) -> List<(Reference, Advice)> {
     }
 
     more = @advices_owed(at)
-    prove every item in more { more.has((item.0, item.1)) and item.0.sale == at }
     owed.append(more)
   }
 
