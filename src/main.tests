@@ -1279,7 +1279,7 @@ test "two tills can't use one folder at once" with scenarios {
 type TestCard = ann | bob | declined | lost | silent | late | stubborn
 type Dollars = Int where 1 <= it <= 3
 type Ending = abandon | power_cut
-data Bill { cards: List<(TestCard, Dollars)>, ending: Ending } where cards.size <= 6
+data Bill { cards: List<(TestCard, Dollars)>, resumes: Bool, ending: Ending } where cards.size <= 6
 type Bills = List<Bill> where it.size <= 4
 
 test "a bill is charged just when its good cards add up to its total" (bills: Bills)
@@ -1287,11 +1287,15 @@ test "a bill is charged just when its good cards add up to its total" (bills: Bi
   with_shop(() => {
     var process = start_command("run shop"), printed = "", expected = List<Size>()
     for at, bill in bills {
-      var due = 3
+      var due = 3, is_paused = false
       process.type_text("sale 3\n")
       for (card, dollars) in bill.cards {
         process.type_text("card {card.name} {dollars}\n")
-        if card is :ann | :bob and dollars <= due { due -= dollars }
+        if dollars > due {
+          if bill.resumes { process.type_text("resume\n") } else { is_paused = true }
+        } else if card is :ann | :bob and not is_paused {
+          due -= dollars
+        }
       }
 
       if due == 0 { expected.push(at) }
