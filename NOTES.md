@@ -20,8 +20,8 @@ None.
 10. After any refused line, no card is asked to pay the open bill until it's resumed.
 11. No day closes while the processor has a hold, of any day, that the till has nothing for.
 12. A reversal never gives back money that was taken, and never undoes a confirmed refund.
-13. A payment is only refunded to the card that made it, and never by more than it paid, across
-    restarts, closes, restored backups of the till and another folder's till journal.
+13. A refund only draws on its own sale's payments. Each is only refunded to the card that made it,
+    and never by more than it paid, across restarts, closes and any swap of the till's journal.
 14. A refund is given in full, with its receipt, or every part that may have been approved is
     reversed until that's acknowledged. Rules 1, 5, 7, 8 and 11 hold of refunds and their parts too.
 15. A refused `refund` line saves nothing and sends nothing.

@@ -64,8 +64,8 @@ decisions. Killing it works too.
 
 It exits with 0 if all went well; 1 if a line was refused, a sale or a refund is still in doubt or a
 close found differences; 2 for a wrong command line; and 3 if it couldn't use its journal, input or
-output. If the journal is missing, damaged, in use or not in a folder, the error names the folder and
-says why. `journal` exits with 3 in the same way, except that a closed pipe gives 141.
+output. If the journal is missing, damaged, in use or not in a folder, the error names the folder
+and says why. `journal` exits with 3 in the same way, except that a closed pipe gives 141.
 
 | A restart finds | It decides to |
 |-|-|
