@@ -77,6 +77,13 @@ pub fn expected_statement(book: Book) -> Statement {
     }
   }
 
+  // A finished sale's confirmed parts come to its total if it was paid, and otherwise to nothing.
+  prove every sale in book.sales {
+    if sale.recovery() is none {
+      cents_confirmed(sale.parts) == if sale.due == 0 { sale.total.units } else { 0 }
+    }
+  }
+
   statement
 }
 
