@@ -43,7 +43,7 @@ fn run(mode: Mode) -> u8 {
   0
 }
 
-fn main() -> u8 {
+pub fn main() -> u8 {
   mode = cli.read<Mode>("till") catch e { return cli.report(e) }
   run(mode) catch e { io.report(3, "till: {e}") }
 }

@@ -1,73 +1,17 @@
 // These tests run the real main on a simulated machine.
-import bytes
-import io
-import json
 import server/scenarios {
   CommandResult, check_concurrent, main_host, read_file, read_file_bytes, run_command,
   start_command, wait, write_file,
 }
-import server/wal
 import ./money { Amount, Money }
 import ./protocol { Answer, Call, Draw, Reference, Reply, Request, Statement }
 import ./sale { Advice, Card }
-
-fn with_machine(scene: fn()) {
-  scenarios.run(
-    main,
-    autostart: false,
-    other_programs: name => if name == "wiretap" { wiretap() } else { main() },
-    scene,
-  )
+import ./tests/helpers/audit { audit, survives_faults }
+import ./tests/helpers/fake_processor { reply_line, requests_heard, with_processor }
+import ./tests/helpers/shop {
+  ask_processor, first_payment, leave_hold, outcome_of, run_and_forget, run_till, saved_stages,
+  statement_of, with_machine, with_shop,
 }
-
-// Prints each reversal in the processor's journal, and each request for approval as the till's
-// journal would show it.
-fn wiretap() -> u8 {
-  wal.read("shop", "processor", record => {
-    request = bytes.try_decode<Request>(record) else return false
-    match request {
-      :authorize(reference, card, amount) => Console.print("requested  {reference} {card} {amount}")
-      :refund(reference, draw) => Console.print("requested  {reference} {draw.card} -{draw.amount}")
-      :advise(reference, :reverse) => Console.print("reversal {reference}")
-      :advise(_, :confirm) | :statement(_) | :reconcile(_) => {}
-    }
-
-    true
-  }) catch _ {
-    return 1
-  }
-
-  0
-}
-
-// Creates both journals first, to keep the notices about that out of what the scene sees.
-fn with_shop(scene: fn()) {
-  with_machine(() => {
-    expect run_till("").exit_code == 0 and run_command("processor shop").exit_code == 0
-    scene()
-  })
-}
-
-// Runs the till on these commands, which are separated by semicolons.
-fn run_till(commands: Str, options: Str = "") -> CommandResult {
-  run_command("run shop {options}", input: commands.replace(";", "\n") + "\n")
-}
-
-// Calls the processor behind the till's back.
-fn ask_processor(request: Request) -> Answer {
-  result = run_command("processor shop", input: json.encode(Call { trace: 7, request }))
-  reply = json.decode<Reply>(result.stdout) catch e { panic("{e}: {result.stderr}") }
-  expect reply.trace == 7
-  reply.answer
-}
-
-// Has the processor hold money that the till knows nothing about.
-fn leave_hold(reference: Reference, card: Card, amount: Amount) {
-  call = Call { trace: 7, request: :authorize(reference, card, amount) }
-  expect run_command("processor shop", input: json.encode(call)).exit_code == 0
-}
-
-const first_payment = Reference { day: 1, sale: 0, part: 0 }
 
 test "the processor remembers a reversal through a power cut" with scenarios {
   with_machine(() => {
@@ -129,41 +73,6 @@ test "a lost request, a lost answer and a late answer are all reversed" with sce
     expect result.stdout.contains("1-1-1 {card} 5.00: reversed")
     expect not result.stdout.contains("approved")
   })
-}
-
-// Runs a scene in which the processor writes whatever `respond` makes of each call, or quits on
-// none.
-fn with_processor(respond: concurrent fn(Call) -> Text?, scene: fn()) {
-  scenarios.run(
-    main,
-    autostart: false,
-    other_programs: _ => {
-      play_processor(respond) catch _ { return 1 }
-      0
-    },
-    scene,
-  )
-}
-
-// Keeps each call in the file "heard".
-fn play_processor(respond: fn(Call) -> Text?) {
-  var input = io.stdin()
-  while input.read_line() is some(line) {
-    call = json.decode<Call>(line)
-    io.append_lines("heard", json.encode(call) + "\n")
-    io.write_stdout(respond(call) else return)
-  }
-}
-
-fn requests_heard() -> List<Request> {
-  heard = read_file("heard") else panic("the processor heard nothing")
-  heard.lines().map(line => (json.try_decode<Call>(line) else panic("that isn't a call")).request)
-}
-
-fn reply_line(trace: Int, answer: Answer) -> Text { json.encode(Reply { trace, answer }) + "\n" }
-
-fn saved_stages() -> Text {
-  run_command("journal shop").stdout.lines().map(line => line.cut(' ').0).join(" ")
 }
 
 test "a reply to an earlier or a later call isn't taken for the answer" with scenarios {
@@ -392,13 +301,6 @@ test "a card whose amount was cut off doesn't pay all that's due" with scenarios
     expect result.exit_code == 1
     expect result.stderr == "till: line 3: the line has no newline, so it may be cut short\n"
   })
-}
-
-// Returns how a run in a new shop goes, and the stages that it saves.
-fn outcome_of(input: Str) -> (CommandResult, Text) {
-  var outcome: (CommandResult, Text) = (CommandResult {}, "")
-  with_shop(() => outcome = (run_command("run shop", input), saved_stages()))
-  outcome
 }
 
 test "wherever the input is cut off, only its whole lines are obeyed" with scenarios {
@@ -679,14 +581,6 @@ test "each day closes with its own totals" with scenarios {
     expect second.exit_code == 0 and second.stdout.contains("RECEIPT 2-1")
     expect second.stdout.contains("processor: 7.00 in 1 payment\n0 differences\nday 2 closed")
   })
-}
-
-// Runs these commands, and then restores one side's journal from a backup made before them.
-fn run_and_forget(journal: Str, commands: Str) {
-  path = "shop/{journal}.0"
-  backup = read_file_bytes(path) else panic("there's no journal")
-  expect run_till(commands).exit_code == 0
-  write_file(path, backup)
 }
 
 test "the close lists what was done behind the till's back" with scenarios {
@@ -1024,11 +918,6 @@ test "a close lists and releases just the holds that the till has nothing for, o
   })
 }
 
-fn statement_of(day: Size) -> Statement {
-  :statement(statement) = ask_processor(:statement(day)) else panic("that isn't a statement")
-  statement
-}
-
 // Returns the first word of each line that has this phrase.
 fn first_words(text: Str, phrase: Str) -> List<Text> {
   text.lines().filter(line => line.contains(phrase)).map(line => "{line.words().list()[0]}")
@@ -1169,71 +1058,6 @@ test "a till that can't save names the folder too" with scenarios {
     process.type_text("sale 5\n")
     expect process.wait_for_exit(1m) == 3
     expect process.stderr().contains("till: \"shop\": the till's journal ")
-  })
-}
-
-// Restarts the till until it's content, and then compares the first day's receipts with what the
-// processor charged. `printed` is all the output so far, and every bill is for `total`. Any refund
-// is for all of the first. Returns the positions of the sales and refunds that went through.
-fn audit(take printed: Text, sale_count: Size, total: Money) -> List<Size> {
-  for attempt in 0..=4 {
-    restart = run_till("")
-    printed += restart.stdout
-    if restart.exit_code == 0 { break }
-    expect restart.exit_code == 1 and attempt < 3  // A stubborn card ignores three reversals.
-  }
-
-  statement = statement_of(1)
-  var charged = List.filled(sale_count, Money.units(0))
-  for reference, charge in statement {
-    charged[reference.sale] += match charge {
-      :taken(amount) => amount
-      :refunded(amount) => -amount
-      :held(_) => panic("{reference} is still held")
-    }
-  }
-
-  var sold = List<Size>()
-  for at, amount in charged {
-    (bill, refund) = ("RECEIPT 1-{at + 1}", "REFUND 1-{at + 1} OF 1-1")
-    expect printed.count("{bill}\n") + printed.count("{refund}\n") <= 1
-    expect has_receipt(printed, bill) == (amount == total)
-    expect has_receipt(printed, refund) == (amount == -total)
-    if amount != 0 {
-      expect amount.abs() == total and not printed.contains(" 1-{at + 1}: canceled")
-      sold.push(at)
-    }
-  }
-
-  expect run_till("close").exit_code == 0
-  audit_requests(statement.keys())
-  sold
-}
-
-fn has_receipt(printed: Str, title: Str) -> Bool {
-  printed.contains("{title}\n") or printed.contains("{title} (COPY)")
-}
-
-// The processor has heard no request twice, and none that the till has forgotten. Nor has it heard
-// a reversal for a card that paid, which wouldn't show in its statement once the money is taken.
-fn audit_requests(paid: [Reference]) {
-  heard = main_host().run_command("", program: "wiretap")
-  saved = run_command("journal shop").stdout
-  expect heard.exit_code == 0
-  requests = heard.stdout.lines().filter(line => line.starts_with("requested"))
-  expect requests.size >= saved.count("\napproved") + saved.count("\ndeclined")
-  for line in requests {
-    expect saved.lines().has(line)
-    expect heard.stdout.count(" {line.words().list()[1]} ") == 1
-  }
-
-  for reference in paid { expect not heard.stdout.lines().has("reversal {reference}") }
-}
-
-fn survives_faults(commands: Str) {
-  with_shop(() => {
-    run = simulate(() => run_till(commands))
-    _ = audit(run.stdout, commands.count("sale"), 5)
   })
 }
 
