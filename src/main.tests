@@ -7,10 +7,10 @@ import ./money { Amount, Money }
 import ./protocol { Answer, Call, Draw, Reference, Reply, Request, Statement }
 import ./sale { Advice, Card }
 import ./tests/helpers/audit { audit, survives_faults }
-import ./tests/helpers/fake_processor { reply_line, requests_heard, with_processor }
+import ./tests/helpers/fake_processor { reply_line, with_processor }
 import ./tests/helpers/shop {
-  ask_processor, first_payment, leave_hold, outcome_of, run_and_forget, run_till, saved_stages,
-  statement_of, with_machine, with_shop,
+  ask_processor, asked_for, requests_heard, first_payment, journal_bytes, outcome_of,
+  run_and_forget, run_till, saved_stages, statement_of, with_machine, with_shop,
 }
 
 test "the processor remembers a reversal through a power cut" with scenarios {
@@ -418,7 +418,7 @@ test "a till that can't print stops" with scenarios {
 
 // Cuts short the mark with which the journal follows a sync, so a restart has to sync it again.
 fn tear_journal_end() {
-  journal = read_file_bytes("shop/till.0") else panic("there's no journal")
+  journal = journal_bytes("shop/till.0")
   end = journal.find_last_where(byte => byte != 0) else panic("the journal is blank")
   write_file("shop/till.0", journal[..end])
 }
@@ -586,7 +586,7 @@ test "each day closes with its own totals" with scenarios {
 test "the close lists what was done behind the till's back" with scenarios {
   with_shop(() => {
     run_and_forget("processor", "sale 5; card ann")
-    _ = ask_processor(:authorize(Reference { ..first_payment, sale: 8 }, "eve", 3))
+    expect ask_processor(:authorize(Reference { ..first_payment, sale: 8 }, "eve", 3)) == :approved
     result = run_till("close")
     expect result.exit_code == 1
     expect result.stdout.lines().last_items(5) == [
@@ -602,7 +602,7 @@ test "the close lists what was done behind the till's back" with scenarios {
 test "the close reverses a hold that the till forgot when its journal lost its end" with scenarios {
   with_shop(() => {
     expect run_till("sale 5; card ann", "--cut-before approved").exit_code == 137
-    journal = read_file_bytes("shop/till.0") else panic("there's no journal")
+    journal = journal_bytes("shop/till.0")
     write_file("shop/till.0", journal.cut_bytes("ann").0)
     result = run_till("close")
     expect result.exit_code == 1
@@ -635,8 +635,8 @@ test "a paid sale that the backup lacks is listed, even if its number is reverse
 
 test "a hold in doubt keeps the day open, and only a close tries it again" with scenarios {
   with_shop(() => {
-    leave_hold(Reference { ..first_payment, sale: 8 }, "stubborn", 4)
-    leave_hold(Reference { ..first_payment, sale: 2 }, "cat", 8)
+    expect ask_processor(:authorize(Reference { ..first_payment, sale: 8 }, "stubborn", 4)) is none
+    expect ask_processor(:authorize(Reference { ..first_payment, sale: 2 }, "cat", 8)) == :approved
     process = start_command("run shop")
     process.type_text("close\n")
     wait(1m)
@@ -733,9 +733,9 @@ test "sales go on under forgotten numbers, until a close has reversed every hold
 
 test "a hold that was left between two restores is reversed by a later day's close" with scenarios {
   with_shop(() => {
-    during = read_file_bytes("shop/till.0") else panic("there's no journal")
+    during = journal_bytes("shop/till.0")
     expect run_till("close").exit_code == 0
-    afterward = read_file_bytes("shop/till.0") else panic("there's no journal")
+    afterward = journal_bytes("shop/till.0")
     write_file("shop/till.0", during)
     expect run_till("sale 30; card ann", "--cut-before approved").exit_code == 137
     write_file("shop/till.0", afterward)
@@ -843,9 +843,9 @@ test "a hold is reversed again if the processor still lists it" with scenarios {
 
 test "whatever fails, the day doesn't close on a forgotten hold" with scenarios {
   with_shop(() => {
-    leave_hold(first_payment, "ann", 5)
-    leave_hold(Reference { ..first_payment, part: 1 }, "bob", 7)
-    leave_hold(Reference { ..first_payment, day: 2 }, "cat", 9)
+    expect ask_processor(:authorize(first_payment, "ann", 5)) == :approved
+    expect ask_processor(:authorize(Reference { ..first_payment, part: 1 }, "bob", 7)) == :approved
+    expect ask_processor(:authorize(Reference { ..first_payment, day: 2 }, "cat", 9)) == :approved
     _ = simulate(() => run_till("close"))
 
     // This syncs any `closed` that a power cut could still undo.
@@ -886,8 +886,8 @@ test "a close lists and releases just the holds that the till has nothing for, o
   with_shop(() => {
     run_and_forget("processor", lines)
     draw = Draw { payment: Reference { ..first_payment, day: 9 }, card: "eve", amount: 1 }
-    leave_hold(draw.payment, "eve", 100)
-    _ = ask_processor(:advise(draw.payment, :confirm))
+    expect ask_processor(:authorize(draw.payment, "eve", 100)) == :approved
+    expect ask_processor(:advise(draw.payment, :confirm)) == :acknowledged
 
     today = closed_days.size + 1
     var own = List<Reference>(), others = List<Reference>(), forgotten = Set<Reference>()
@@ -900,7 +900,10 @@ test "a close lists and releases just the holds that the till has nothing for, o
       }
 
       if ask_processor(request) == :declined { continue }  // An earlier one has this number.
-      if stray.advice is some(advice) { _ = ask_processor(:advise(reference, advice)) }
+      if stray.advice is some(advice) {
+        expect ask_processor(:advise(reference, advice)) == :acknowledged
+      }
+
       if stray.advice is none and not confirmed.has(reference) { forgotten.add(reference) }
       if reference.day == today and stray.advice != :reverse { own.push(reference) }
       if reference.day != today and forgotten.has(reference) { others.push(reference) }
@@ -1037,7 +1040,7 @@ test "whatever stops a command from using the journal, it names the folder and s
 }
 
 fn damage(path: Str) {
-  journal = read_file_bytes(path) else panic("there's no journal")
+  journal = journal_bytes(path)
   write_file(path, journal.replace("ann", "eve"))
 }
 
@@ -1187,7 +1190,7 @@ test "a card is asked just when a bill is open, and no refused line has paused i
   with_shop(() => {
     _ = run_till("sale 100;" + entries.map(entry => entry.line).join(";"))
     expect saved_stages().count("requested") == expected
-    expect main_host().run_command("", program: "wiretap").stdout.count("requested") == expected
+    expect requests_heard().filter_map(asked_for).size == expected
   })
 }
 
@@ -1441,7 +1444,7 @@ test "a refused refund saves nothing, sends nothing and pauses any open bill" wi
   with_shop(() => {
     _ = run_till("sale 5; card declined; card ann; sale 7; abandon")
     expect run_till("").exit_code == 0  // A start cuts off the room that the last run had reserved.
-    journals = (read_file_bytes("shop/till.0"), read_file_bytes("shop/processor.0"))
+    journals = (journal_bytes("shop/till.0"), journal_bytes("shop/processor.0"))
     refusals: List<(Text, Text)> = [
       ("", "expected sale AMOUNT"),
       ("1-1 ann 1 1", "expected sale AMOUNT"),
@@ -1464,7 +1467,7 @@ test "a refused refund saves nothing, sends nothing and pauses any open bill" wi
     }
 
     expect run_command("run shop", input: "refund 1-1").stderr.contains("no newline")
-    expect (read_file_bytes("shop/till.0"), read_file_bytes("shop/processor.0")) == journals
+    expect (journal_bytes("shop/till.0"), journal_bytes("shop/processor.0")) == journals
     expect run_till("sale 3; refund 9-9; card bob 1; sale 4; refund 1-1; card bob").stderr.trim()
       == """
         till: line 2: sale 1-3 is still open
@@ -1577,7 +1580,7 @@ test "another folder's journal doesn't refund its card from this folder's paymen
   with_shop(() => {
     expect run_command("run other", input: "sale 30\ncard ann\n").exit_code == 0
     expect run_till("sale 30; card bob").exit_code == 0
-    write_file("shop/till.0", read_file_bytes("other/till.0") else panic("there's no journal"))
+    write_file("shop/till.0", journal_bytes("other/till.0"))
     expect run_till("refund 1-1").stdout.lines()
       == ["refund 1-2: 30.00 of sale 1-1", "1-2-1 ann -30.00: declined", "refund 1-2: canceled"]
     expect statement_of(1).values() == [:taken(30)]
@@ -1589,13 +1592,14 @@ type Mishaps = List<Mishap> where it.size <= 10
 
 // Returns what the processor has refunded to a card, or holds for it, on these first days.
 fn refunded_to(card: Str, days: Size) -> Money {
-  heard = main_host().run_command("", program: "wiretap").stdout
+  heard = requests_heard()
   var total: Money = 0
   for day in 1..=days {
     for reference, charge in statement_of(day) {
       // Only the first request under a number can have been approved.
-      request = heard.cut_text("requested  {reference} ").1 else panic("it wasn't asked for")
-      if request.starts_with("{card} -") {
+      request =
+        heard.first_where(other => asked_for(other) == reference) else panic("it wasn't asked for")
+      if request is :refund(_, draw) and draw.card == card {
         total += match charge {
           :refunded(amount) => amount
           :held(amount) => -amount
@@ -1614,7 +1618,7 @@ test "no card gets back more than it paid, whichever backups are restored" (mish
     _ = run_till("sale 3; card ann 1; card bob")
     var backups = List<List<u8>>()
     for mishap in mishaps {
-      backups.push(read_file_bytes("shop/till.0") else panic("there's no journal"))
+      backups.push(journal_bytes("shop/till.0"))
       match mishap {
         :refund(dollars, stage) =>
           _ = run_till("refund 1-1 {dollars}", stage.map(cut => "--cut-before {cut.name}") else "")
@@ -2041,7 +2045,7 @@ test "lines send each confirmation and reversal just once, and a start sends the
     lines = "sale 3; card bob;" + attempts.map(attempt => attempt.line).join(";")
     run = run_till(lines, "--timeout 50ms {if is_cut { "--cut-before abandoned" } else { "" }}")
     heard = requests_heard()
-    asked = heard.filter_map(request => if request is :authorize(key, _, _) { key } else { none })
+    asked = heard.filter_map(asked_for)
     expect heard.all(request => heard.count(other => other == request) == 1)
     if run.exit_code != 137 { expect Set.of(advised(heard)) == Set.of(asked) }
 

@@ -1,8 +1,8 @@
 // Checks that the receipts, the till's journal and the processor agree, whatever has gone wrong.
-import server/scenarios { main_host, run_command }
+import server/scenarios { run_command }
 import /src/money { Money }
-import /src/protocol { Reference }
-import ./shop { run_till, statement_of, with_shop }
+import /src/protocol { Reference, Request }
+import ./shop { asked_for, requests_heard, run_till, statement_of, with_shop }
 
 pub fn survives_faults(commands: Str) {
   with_shop(() => {
@@ -56,15 +56,20 @@ fn has_receipt(printed: Str, title: Str) -> Bool {
 // The processor has heard no request twice, and none that the till has forgotten. Nor has it heard
 // a reversal for a card that paid, which wouldn't show in its statement once the money is taken.
 fn audit_requests(paid: [Reference]) {
-  heard = main_host().run_command("", program: "wiretap")
+  heard = requests_heard()
+  asked = heard.filter_map(asked_for)
   saved = run_command("journal shop").stdout
-  expect heard.exit_code == 0
-  requests = heard.stdout.lines().filter(line => line.starts_with("requested"))
-  expect requests.size >= saved.count("\napproved") + saved.count("\ndeclined")
-  for line in requests {
-    expect saved.lines().has(line)
-    expect heard.stdout.count(" {line.words().list()[1]} ") == 1
-  }
+  expect asked.size >= saved.count("\napproved") + saved.count("\ndeclined")
+  expect Set.of(asked).size == asked.size
+  for line in heard.filter_map(journal_line) { expect saved.lines().has(line) }
+  for reference in paid { expect not heard.has(:advise(reference, :reverse)) }
+}
 
-  for reference in paid { expect not heard.stdout.lines().has("reversal {reference}") }
+// How the till's journal shows a request for approval.
+fn journal_line(request: Request) -> Text? {
+  match request {
+    :authorize(reference, card, amount) => "requested  {reference} {card} {amount}"
+    :refund(reference, draw) => "requested  {reference} {draw.card} -{draw.amount}"
+    :advise(_, _) | :statement(_) | :reconcile(_) => none
+  }
 }

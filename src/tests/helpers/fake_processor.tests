@@ -1,37 +1,28 @@
 // Puts a processor whose replies the test chooses in the stand-in's place.
+import bytes
 import io
 import json
-import server/scenarios { read_file }
-import /src/main
-import /src/protocol { Answer, Call, Reply, Request }
+import /src/journal
+import /src/protocol { Answer, Call, Reply }
+import ./shop { run_machine }
 
 // Runs a scene in which the processor writes whatever `respond` makes of each call, or quits on
 // none.
 pub fn with_processor(respond: concurrent fn(Call) -> Text?, scene: fn()) {
-  scenarios.run(
-    main.main,
-    autostart: false,
-    other_programs: _ => {
-      play_processor(respond) catch _ { return 1 }
-      0
-    },
-    scene,
-  )
+  run_machine(() => {
+    play_processor(respond) catch _ { return 1 }
+    0
+  }, scene)
 }
 
-// Keeps each call in the file "heard".
+// Saves each request as the stand-in does, so that `requests_heard` works for both.
 fn play_processor(respond: fn(Call) -> Text?) {
-  var input = io.stdin()
+  var log = journal.open("shop", "processor", _ => true), input = io.stdin()
   while input.read_line() is some(line) {
     call = json.decode<Call>(line)
-    io.append_lines("heard", json.encode(call) + "\n")
+    log.append(bytes.encode(call.request))
     io.write_stdout(respond(call) else return)
   }
-}
-
-pub fn requests_heard() -> List<Request> {
-  heard = read_file("heard") else panic("the processor heard nothing")
-  heard.lines().map(line => (json.try_decode<Call>(line) else panic("that isn't a call")).request)
 }
 
 pub fn reply_line(trace: Int, answer: Answer) -> Text {

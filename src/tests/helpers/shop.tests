@@ -1,20 +1,21 @@
 // Runs the real main on a simulated machine, in the folder "shop", and looks at what it saved.
 import bytes
 import json
-import server/scenarios { CommandResult, read_file_bytes, run_command, write_file }
+import server/scenarios { CommandResult, main_host, read_file_bytes, run_command, write_file }
 import server/wal
 import /src/main
-import /src/money { Amount }
 import /src/protocol { Answer, Call, Reference, Reply, Request, Statement }
-import /src/sale { Card }
 
 pub const first_payment = Reference { day: 1, sale: 0, part: 0 }
 
-pub fn with_machine(scene: fn()) {
+pub fn with_machine(scene: fn()) { run_machine(() => main.main(), scene) }
+
+// `processor` is what runs when the till starts its child.
+pub fn run_machine(processor: concurrent fn() -> u8, scene: fn()) {
   scenarios.run(
     main.main,
     autostart: false,
-    other_programs: name => if name == "wiretap" { wiretap() } else { main.main() },
+    other_programs: name => if name == "wiretap" { wiretap() } else { processor() },
     scene,
   )
 }
@@ -43,26 +44,27 @@ pub fn saved_stages() -> Text {
   run_command("journal shop").stdout.lines().map(line => line.cut(' ').0).join(" ")
 }
 
+pub fn journal_bytes(path: Str) -> List<u8> {
+  read_file_bytes(path) else panic("there's no journal at {path}")
+}
+
 // Runs these commands, and then restores one side's journal from a backup made before them.
 pub fn run_and_forget(journal: Str, commands: Str) {
   path = "shop/{journal}.0"
-  backup = read_file_bytes(path) else panic("there's no journal")
+  backup = journal_bytes(path)
   expect run_till(commands).exit_code == 0
   write_file(path, backup)
 }
 
-// Calls the processor behind the till's back.
-pub fn ask_processor(request: Request) -> Answer {
+// Calls the processor behind the till's back. Returns none if it sends no reply.
+pub fn ask_processor(request: Request) -> Answer? {
   result = run_command("processor shop", input: json.encode(Call { trace: 7, request }))
-  reply = json.decode<Reply>(result.stdout) catch e { panic("{e}: {result.stderr}") }
+  expect result.exit_code == 0
+  if result.stdout.is_empty() { return none }
+
+  reply = json.try_decode<Reply>(result.stdout) else panic("that isn't a reply")
   expect reply.trace == 7
   reply.answer
-}
-
-// Has the processor hold money that the till knows nothing about.
-pub fn leave_hold(reference: Reference, card: Card, amount: Amount) {
-  call = Call { trace: 7, request: :authorize(reference, card, amount) }
-  expect run_command("processor shop", input: json.encode(call)).exit_code == 0
 }
 
 pub fn statement_of(day: Size) -> Statement {
@@ -70,22 +72,28 @@ pub fn statement_of(day: Size) -> Statement {
   statement
 }
 
-// Prints each reversal in the processor's journal, and each request for approval as the till's
-// journal would show it.
+// Returns every request in the processor's journal, in order.
+pub fn requests_heard() -> List<Request> {
+  tapped = main_host().run_command("", program: "wiretap")
+  expect tapped.exit_code == 0
+  tapped.stdout.lines()
+    .map(line => (json.try_decode<Call>(line) else panic("that isn't a call")).request)
+}
+
+// A journal can only be read by a program on its own machine, so this one prints it for the test.
 fn wiretap() -> u8 {
   wal.read("shop", "processor", record => {
     request = bytes.try_decode<Request>(record) else return false
-    match request {
-      :authorize(reference, card, amount) => Console.print("requested  {reference} {card} {amount}")
-      :refund(reference, draw) => Console.print("requested  {reference} {draw.card} -{draw.amount}")
-      :advise(reference, :reverse) => Console.print("reversal {reference}")
-      :advise(_, :confirm) | :statement(_) | :reconcile(_) => {}
-    }
-
+    Console.print(json.encode(Call { trace: 0, request }))
     true
   }) catch _ {
     return 1
   }
 
   0
+}
+
+// The payment or refund part that a request asks to have approved.
+pub fn asked_for(request: Request) -> Reference? {
+  if request is :authorize(reference, _, _) | :refund(reference, _) { reference } else { none }
 }
