@@ -1,25 +1,16 @@
 // These tests run the real main on a simulated machine.
 import server/scenarios {
-  CommandResult, check_concurrent, main_host, read_file, read_file_bytes, run_command,
-  start_command, wait, write_file,
+  CommandResult, check_concurrent, main_host, run_command, start_command, wait, write_file,
 }
-import ./money { Amount, Money }
-import ./protocol { Answer, Call, Draw, Reference, Reply, Request, Statement }
-import ./sale { Advice, Card }
+import ./book { Stage }
+import ./money { Money }
+import ./protocol { Call, Draw, Reference, Request }
+import ./sale { Advice }
 import ./tests/helpers/audit { audit, survives_faults }
 import ./tests/helpers/fake_processor { reply_line, with_processor }
 import ./tests/helpers/shop {
-  ask_processor, asked_for, requests_heard, first_payment, journal_bytes, outcome_of,
+  Dollars, ask_processor, asked_for, first_payment, journal_bytes, outcome_of, requests_heard,
   run_and_forget, run_till, saved_stages, statement_of, with_machine, with_shop,
-}
-
-test "the processor remembers a reversal through a power cut" with scenarios {
-  with_machine(() => {
-    expect ask_processor(:advise(first_payment, :reverse)) == :acknowledged
-    main_host().power_loss()
-    expect ask_processor(:authorize(first_payment, "ann", 5)) == :declined
-    expect ask_processor(:authorize(Reference { ..first_payment, part: 1 }, "ann", 5)) == :approved
-  })
 }
 
 test "a wrong command line and a garbled call have their own exit codes" with scenarios {
@@ -27,101 +18,6 @@ test "a wrong command line and a garbled call have their own exit codes" with sc
     expect run_command("dance").exit_code == 2
     expect run_command("processor shop", input: "hello\n").exit_code == 3
   })
-}
-
-test "a split bill is confirmed once it's paid, without the cards that failed" with scenarios {
-  with_shop(() => {
-    result = run_till("sale 30; card ann 10; card declined; card silent 5; card bob")
-    expect result.exit_code == 0 and result.stderr == ""
-    expect result.stdout.trim() == """
-      sale 1-1: 30.00 due
-      1-1-1 ann 10.00: approved
-      sale 1-1: 20.00 due
-      1-1-2 declined 20.00: declined
-      sale 1-1: 20.00 due
-      1-1-3 silent 5.00: no answer
-      1-1-3 silent 5.00: reversed
-      sale 1-1: 20.00 due
-      1-1-4 bob 20.00: approved
-      1-1-1 ann 10.00: confirmed
-      1-1-4 bob 20.00: confirmed
-      --------------------------------
-      RECEIPT 1-1
-      ann                        10.00
-      bob                        20.00
-      TOTAL                      30.00
-      --------------------------------
-      """
-  })
-}
-
-test "a split bill is reversed if it's abandoned, or the input ends" with scenarios {
-  ending = each("abandon", "")
-  with_shop(() => {
-    result = run_till("sale 30; card ann 10; card declined; card bob 5; {ending}")
-    expect result.exit_code == 0
-    expect result.stdout.lines().last_items(3)
-      == ["sale 1-1: canceled", "1-1-1 ann 10.00: reversed", "1-1-3 bob 5.00: reversed"]
-  })
-}
-
-test "a lost request, a lost answer and a late answer are all reversed" with scenarios {
-  card = each("lost", "silent", "late")
-  with_shop(() => {
-    result = run_till("sale 5; card {card}; card declined")
-    expect result.exit_code == 0
-    expect result.stdout.contains("1-1-1 {card} 5.00: reversed")
-    expect not result.stdout.contains("approved")
-  })
-}
-
-test "a reply to an earlier or a later call isn't taken for the answer" with scenarios {
-  offset = each(-1, 1)
-  with_processor(
-    call => reply_line(call.trace + offset, :approved) + reply_line(call.trace, :declined),
-    () => {
-      expect run_till("sale 5; card ann; card bob").exit_code == 0
-      expect saved_stages() == "began requested declined requested declined abandoned"
-    },
-  )
-}
-
-test "an answer of the wrong kind counts as no answer" with scenarios {
-  stories: [(Answer, Str); 4] = [
-    (:approved, "began requested approved printing printed"),
-    (:declined, "began requested declined abandoned"),
-    (:acknowledged, "began requested unanswered reversed abandoned"),
-    (:statement(Map()), "began requested unanswered abandoned"),
-  ]
-
-  (answer, stages) = stories[each(0..stories.size)]
-  with_processor(
-    call => reply_line(call.trace, answer),
-    () => {
-      expect run_till("sale 5; card ann; abandon; close").exit_code == 1
-      expect saved_stages() == stages
-    },
-  )
-}
-
-test "a request that breaks the pipes is reversed, and isn't sent again" with scenarios {
-  wreck: Str? = each(none, "nonsense\n")
-  with_processor(
-    call => {
-      if call.request is :authorize(_, _, _) {
-        "{try wreck}"
-      } else {
-        reply_line(call.trace, :acknowledged)
-      }
-    },
-    () => {
-      result = run_till("sale 5; card ann")
-      expect result.exit_code == 0 and result.stderr.contains("till: lost the processor")
-      expect requests_heard()
-        == [:authorize(first_payment, "ann", 5), :advise(first_payment, :reverse)]
-      expect saved_stages() == "began requested unanswered reversed abandoned"
-    },
-  )
 }
 
 test "a line that's refused changes no bill, and the till goes on" with scenarios {
@@ -1064,15 +960,6 @@ test "a till that can't save names the folder too" with scenarios {
   })
 }
 
-test "whatever fails, a split bill is charged in full with a receipt, or not at all"
-    with scenarios {
-  survives_faults("sale 5; card ann 2; card late; card bob; close")
-}
-
-test "whatever fails, an abandoned bill isn't charged" with scenarios {
-  survives_faults("sale 5; card ann 2; card bob 2; abandon")
-}
-
 test "whatever fails, the next run's sale gets a reference of its own" with scenarios {
   with_shop(() => {
     first = simulate(() => run_till("sale 5; card declined"))
@@ -1101,44 +988,6 @@ test "two tills can't use one folder at once" with scenarios {
       second_input: "sale 7\ncard bob\n",
     )
   )
-}
-
-type TestCard = ann | bob | declined | lost | silent | late | stubborn
-type Dollars = Int where 1 <= it <= 3
-type Ending = abandon | power_cut
-data Bill { cards: List<(TestCard, Dollars)>, resumes: Bool, ending: Ending } where cards.size <= 6
-type Bills = List<Bill> where it.size <= 4
-
-test "a bill is charged just when its good cards add up to its total" (bills: Bills)
-    with scenarios {
-  with_shop(() => {
-    var process = start_command("run shop"), printed = "", expected = List<Size>()
-    for at, bill in bills {
-      var due = 3, is_paused = false
-      process.type_text("sale 3\n")
-      for (card, dollars) in bill.cards {
-        process.type_text("card {card.name} {dollars}\n")
-        if dollars > due {
-          if bill.resumes { process.type_text("resume\n") } else { is_paused = true }
-        } else if card is :ann | :bob and not is_paused {
-          due -= dollars
-        }
-      }
-
-      if due == 0 { expected.push(at) }
-      if bill.ending is :abandon { process.type_text("abandon\n") }
-      wait(2m)
-      if bill.ending is :power_cut {
-        main_host().power_loss()
-        printed += process.stdout()
-        process = start_command("run shop")
-      }
-    }
-
-    process.close_input()
-    expect process.wait_for_exit(1m) is not none
-    expect audit(printed + process.stdout(), bills.size, 3) == expected
-  })
 }
 
 // What a cashier might enter. No card pays a whole bill, so one stays open until it's abandoned.

@@ -8,6 +8,9 @@ import /src/protocol { Answer, Call, Reference, Reply, Request, Statement }
 
 pub const first_payment = Reference { day: 1, sale: 0, part: 0 }
 
+// Drawn amounts are small, so that they often add up to a bill exactly.
+pub type Dollars = Int where 1 <= it <= 3
+
 pub fn with_machine(scene: fn()) { run_machine(() => main.main(), scene) }
 
 // `processor` is what runs when the till starts its child.
