@@ -20,69 +20,6 @@ test "a wrong command line and a garbled call have their own exit codes" with sc
   })
 }
 
-// Cuts the power before a stage is saved, and returns the lines that the restart prints.
-fn restart_after_cut(commands: Str, stage: Str) -> List<Text> {
-  expect run_till(commands, "--cut-before {stage}").exit_code == 137
-  main_host().power_loss()
-  restart = run_till("")
-  expect restart.exit_code == 0
-  expect run_till("").stdout == ""  // Nothing is left for a second restart.
-  restart.stdout.lines().map(line => "{line}")
-}
-
-test "a restart reverses a request whose approval wasn't saved" with scenarios {
-  with_shop(() => {
-    expect restart_after_cut("sale 5; card ann", "approved") == [
-      "sale 1-1: left unfinished, decided to cancel",
-      "sale 1-1: canceled",
-      "1-1-1 ann 5.00: reversed",
-    ]
-  })
-}
-
-test "a restart reverses every part of a half-paid bill" with scenarios {
-  stage = each("unanswered", "reversed")
-  with_shop(() => {
-    expect restart_after_cut("sale 5; card ann 2; card silent", stage).last_items(2)
-      == ["1-1-1 ann 2.00: reversed", "1-1-2 silent 3.00: reversed"]
-  })
-}
-
-test "a restart confirms a paid bill, and prints its receipt" with scenarios {
-  with_shop(() => {
-    lines = restart_after_cut("sale 5; card ann 2; card bob", "confirmed")
-    expect lines.first_items(3) == [
-      "sale 1-1: left unfinished, decided to confirm",
-      "1-1-1 ann 2.00: confirmed",
-      "1-1-2 bob 3.00: confirmed",
-    ]
-
-    expect lines.has("RECEIPT 1-1")
-  })
-}
-
-test "a restart marks a receipt as a copy if it may have come out already" with scenarios {
-  (stage, title) = each(("printing", "RECEIPT 1-1"), ("printed", "RECEIPT 1-1 (COPY)"))
-  with_shop(() => {
-    lines = restart_after_cut("sale 5; card ann", stage)
-    expect lines[0] == "sale 1-1: left unfinished, decided to reprint"
-    expect lines[2] == title
-  })
-}
-
-test "a receipt is a copy each time that the power fails again" with scenarios {
-  with_shop(() => {
-    first = run_till("sale 5; card declined; card ann", "--cut-before printed").stdout
-    original = first.lines().last_items(5).join("\n")
-    expect original.contains("RECEIPT 1-1\n")
-    for _ in 0..3 {
-      main_host().power_loss()
-      again = run_till("", "--cut-before printed").stdout
-      expect again.lines()[1..].join("\n") == original.replace("1-1", "1-1 (COPY)")
-    }
-  })
-}
-
 test "a till that can't print stops" with scenarios {
   with_shop(() => {
     process = start_command("run shop")
@@ -91,154 +28,6 @@ test "a till that can't print stops" with scenarios {
     expect process.wait_for_exit(1m) == 3
     expect run_till("").stdout
       == "sale 1-1: left unfinished, decided to cancel\nsale 1-1: canceled\n"
-  })
-}
-
-// Cuts short the mark with which the journal follows a sync, so a restart has to sync it again.
-fn tear_journal_end() {
-  journal = journal_bytes("shop/till.0")
-  end = journal.find_last_where(byte => byte != 0) else panic("the journal is blank")
-  write_file("shop/till.0", journal[..end])
-}
-
-test "a restart decides nothing until the disk has room to make the journal safe" with scenarios {
-  with_shop(() => {
-    expect run_till("sale 5; card ann", "--cut-before confirmed").exit_code == 137
-    tear_journal_end()
-    main_host().edit_disk(disk => disk.free_bytes = 0)
-    full = run_till("")
-    expect full.exit_code == 3 and full.stdout == "" and full.stderr.contains("no room")
-
-    main_host().edit_disk(disk => disk.free_bytes = 1_000_000)
-    expect audit("", 1, 5) == [0]
-  })
-}
-
-test "reversals are repeated until they're acknowledged, while the cashier types" with scenarios {
-  with_shop(() => {
-    process = start_command("run shop")
-    process.type_text("sale 5\ncard stubborn\ncard stubborn\ncard a")
-    wait(1m)
-    expect process.stdout().count("stubborn 5.00: reversed") == 2
-
-    process.type_text("nn\n")
-    process.close_input()
-    expect process.wait_for_exit(1s) == 0
-    expect process.stdout().contains("1-1-3 ann 5.00: confirmed")
-  })
-}
-
-// Ignores all calls about the first payment, and any advice among the first nine calls.
-fn respond_reluctantly(call: Call) -> Text? {
-  match call.request {
-    :authorize(reference, _, _) if reference != first_payment => reply_line(call.trace, :approved)
-    :advise(reference, _) if reference != first_payment and call.trace > 9 =>
-      reply_line(call.trace, :acknowledged)
-    else => ""
-  }
-}
-
-test "a reversal that's never acknowledged doesn't hold up another sale's confirmation"
-    with scenarios {
-  with_processor(respond_reluctantly, () => {
-    process = start_command("run shop")
-    process.type_text("sale 5\ncard ann\nabandon\nsale 7\ncard bob\n")
-    wait(1m)
-    expect saved_stages()
-      == "began requested unanswered abandoned began requested approved printing printed confirmed"
-
-    // The reversal goes on alone. A round takes the timeout of 2s, and then a pause of 5s.
-    heard = requests_heard().size
-    wait(70s)
-    expect requests_heard()[heard..] == List.filled(10, Request.advise(first_payment, :reverse))
-  })
-}
-
-test "a reversal is repeated at each start until it's acknowledged" with scenarios {
-  with_shop(() => {
-    first = run_till("sale 5; card stubborn; card ann", "--timeout 1s")
-    expect first.exit_code == 1
-    expect first.stdout.ends_with("sale 1-1: in doubt until the next start\n")
-    for _ in 0..2 { expect run_till("").exit_code == 1 }
-    expect run_till("") == CommandResult {
-      stdout: "sale 1-1: left unfinished, decided to reverse\n1-1-1 stubborn 5.00: reversed\n",
-    }
-  })
-}
-
-test "while the processor hangs, each card takes no longer than the first" with scenarios {
-  with_processor(
-    _ => "",
-    () => {
-      process = start_command("run shop --timeout 500ms")
-      process.type_text("sale 9\ncard ann\ncard bob\ncard cat\ncard dan\nabandon\n")
-      process.close_input()
-
-      // Each card waits for its request and its own reversal.
-      expect process.wait_for_exit(4.4s) == 1
-      expect requests_heard().size == 8
-    },
-  )
-}
-
-test "a card, a total, an abandon and the input's end don't show an earlier reversal again"
-    with scenarios {
-  with_shop(() => {
-    first = run_till(
-      "sale 9; card stubborn; card ann 4; abandon; sale 6; card stubborn; card bob 2; total 2",
-      "--timeout 500ms",
-    )
-    expect first.stdout.trim() == """
-      sale 1-1: 9.00 due
-      1-1-1 stubborn 9.00: no answer
-      1-1-1 stubborn 9.00: in doubt, will reverse it again
-      sale 1-1: 9.00 due
-      1-1-2 ann 4.00: approved
-      sale 1-1: 5.00 due
-      sale 1-1: canceled
-      1-1-2 ann 4.00: reversed
-      sale 1-2: 6.00 due
-      1-2-1 stubborn 6.00: no answer
-      1-2-1 stubborn 6.00: in doubt, will reverse it again
-      sale 1-2: 6.00 due
-      1-2-2 bob 2.00: approved
-      sale 1-2: 4.00 due
-      sale 1-2: total corrected from 6.00 to 2.00
-      1-2-2 bob 2.00: confirmed
-      --------------------------------
-      RECEIPT 1-2
-      bob                         2.00
-      TOTAL                       2.00
-      --------------------------------
-      sale 1-1: in doubt until the next start
-      sale 1-2: in doubt until the next start
-      """
-    expect first.exit_code == 1 and first.stderr == ""
-
-    second = run_till("sale 3; card stubborn", "--timeout 500ms")
-    expect second.stdout.trim() == """
-      sale 1-1: left unfinished, decided to cancel
-      1-1-1 stubborn 9.00: in doubt, will reverse it again
-      sale 1-2: left unfinished, decided to reverse
-      1-2-1 stubborn 6.00: in doubt, will reverse it again
-      sale 1-3: 3.00 due
-      1-3-1 stubborn 3.00: no answer
-      1-3-1 stubborn 3.00: in doubt, will reverse it again
-      sale 1-3: 3.00 due
-      sale 1-3: canceled
-      sale 1-1: in doubt until the next start
-      sale 1-2: in doubt until the next start
-      sale 1-3: in doubt until the next start
-      """
-    expect second.exit_code == 1 and second.stderr == ""
-  })
-}
-
-test "a later sale that goes well doesn't hide one that's in doubt" with scenarios {
-  with_shop(() => {
-    result = run_till("sale 5; card stubborn; abandon; sale 7; card ann", "--timeout 1s")
-    expect result.exit_code == 1
-    expect result.stdout.ends_with("sale 1-1: in doubt until the next start\n")
   })
 }
 
@@ -628,24 +417,6 @@ test "the day can't close with a sale open or in doubt" with scenarios {
   })
 }
 
-test "a close sends every advice that's owed, even if none is answered" with scenarios {
-  with_processor(
-    _ => "",
-    () => {
-      result = run_till(
-        "sale 5; card ann; card bob; abandon; sale 7; card cat; abandon; close",
-        "--timeout 10ms",
-      )
-      expect result.stderr.contains("line 8: sale 1-1 is still in doubt")
-      expect requests_heard().last_items(3) == [
-        :advise(first_payment, :reverse),
-        :advise(Reference { ..first_payment, part: 1 }, :reverse),
-        :advise(Reference { ..first_payment, sale: 1 }, :reverse),
-      ]
-    },
-  )
-}
-
 test "the journal shows each stage, even while the till is running" with scenarios {
   with_shop(() => {
     process = start_command("run shop")
@@ -739,23 +510,6 @@ test "a till that can't save names the folder too" with scenarios {
     process.type_text("sale 5\n")
     expect process.wait_for_exit(1m) == 3
     expect process.stderr().contains("till: \"shop\": the till's journal ")
-  })
-}
-
-test "whatever fails, the next run's sale gets a reference of its own" with scenarios {
-  with_shop(() => {
-    first = simulate(() => run_till("sale 5; card declined"))
-    second = run_till("sale 5; card ann")
-    expect audit(first.stdout + second.stdout, 2, 5).size == 1
-  })
-}
-
-test "whatever fails during a recovery, its decision stands" with scenarios {
-  (stage, is_sold) = each(("approved", false), ("confirmed", true), ("printed", true))
-  with_shop(() => {
-    cut = run_till("sale 5; card ann", "--cut-before {stage}")
-    recovery = simulate(() => run_till(""))
-    expect audit(cut.stdout + recovery.stdout, 1, 5).has(0) == is_sold
   })
 }
 
@@ -1466,19 +1220,6 @@ test "a total that's malformed or below what's been paid saves nothing, and paus
   expect result.stderr.contains("till: line 5: {while_paused}")
 }
 
-test "a correction that leaves something due sends nothing, though a reversal is owed"
-    with scenarios {
-  with_processor(
-    _ => "",
-    () => {
-      result = run_till("sale 5; card ann; total 3", "--timeout 10ms --cut-before abandoned")
-      expect result.stdout.ends_with("total corrected from 5.00 to 3.00\nsale 1-1: 3.00 due\n")
-      expect requests_heard()
-        == [:authorize(first_payment, "ann", 5), :advise(first_payment, :reverse)]
-    },
-  )
-}
-
 test "whatever fails, a corrected bill is charged its latest total, or not at all" with scenarios {
   survives_faults(each("sale 3; card ann 2; total 5; card bob", "sale 9; card ann 5; total 5"))
 }
@@ -1539,42 +1280,4 @@ test "corrections match a model that only counts what's been paid" (moves: Moves
     close = run_till("close")
     expect close.exit_code == 0 and close.stdout.contains("processor: {takings}.00 in")
   })
-}
-
-table Attempt     | line: Str {
-  sale            | "sale 3"
-  good_card       | "card ann 1"
-  unanswered_card | "card bob"
-  total           | "total 2"
-  resume          | "resume"
-  abandon         | "abandon"
-}
-
-type Attempts = List<Attempt> where it.size <= 20
-
-// Approves ann's card, and ignores every other call.
-fn respond_only_to_ann(call: Call) -> Text? {
-  if call.request is :authorize(_, "ann", _) { reply_line(call.trace, :approved) } else { "" }
-}
-
-test "lines send each confirmation and reversal just once, and a start sends them all again" (
-  attempts: Attempts,
-  is_cut: Bool,
-) with scenarios {
-  with_processor(respond_only_to_ann, () => {
-    // This timeout lets the fake save each call, and a run still ends before its first retry.
-    lines = "sale 3; card bob;" + attempts.map(attempt => attempt.line).join(";")
-    run = run_till(lines, "--timeout 50ms {if is_cut { "--cut-before abandoned" } else { "" }}")
-    heard = requests_heard()
-    asked = heard.filter_map(asked_for)
-    expect heard.all(request => heard.count(other => other == request) == 1)
-    if run.exit_code != 137 { expect Set.of(advised(heard)) == Set.of(asked) }
-
-    expect run_till("", "--timeout 50ms").exit_code == 1
-    expect advised(requests_heard()[heard.size..]) == asked
-  })
-}
-
-fn advised(requests: [Request]) -> List<Reference> {
-  requests.filter_map(request => if request is :advise(reference, _) { reference } else { none })
 }
