@@ -9,6 +9,13 @@ test "a wrong command line and a garbled call have their own exit codes" with sc
   })
 }
 
+test "a timeout has to be above zero" with scenarios {
+  with_machine(() => {
+    result = run_command("run shop --timeout 0s")
+    expect result.exit_code == 2 and result.stdout == "" and result.stderr.contains("above zero")
+  })
+}
+
 test "a till that can't print stops" with scenarios {
   with_shop(() => {
     process = start_command("run shop")

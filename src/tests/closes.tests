@@ -65,6 +65,51 @@ test "a power cut after the report leaves the day to be closed again" with scena
   })
 }
 
+test "sales go on in a day whose close was cut off, and the next close counts them" with scenarios {
+  with_shop(() => {
+    first = run_till("sale 5; card ann", "--cut-before printing")
+    expect first.exit_code == 137
+    expect first.stdout.trim() == """
+      sale 1-1: 5.00 due
+      1-1-1 ann 5.00: approved
+      1-1-1 ann 5.00: confirmed
+      """
+
+    second = run_till("close", "--cut-before closed")
+    expect second.exit_code == 137
+    expect second.stdout.trim() == """
+      sale 1-1: left unfinished, decided to reprint
+      --------------------------------
+      RECEIPT 1-1
+      ann                         5.00
+      TOTAL                       5.00
+      --------------------------------
+      totals for day 1
+        till: 5.00 in 1 payment
+        processor: 5.00 in 1 payment
+      0 differences
+      """
+
+    third = run_till("sale 0.01; card bob; close")
+    expect third.exit_code == 0
+    expect third.stdout.trim() == """
+      sale 1-2: 0.01 due
+      1-2-1 bob 0.01: approved
+      1-2-1 bob 0.01: confirmed
+      --------------------------------
+      RECEIPT 1-2
+      bob                         0.01
+      TOTAL                       0.01
+      --------------------------------
+      totals for day 1
+        till: 5.01 in 2 payments
+        processor: 5.01 in 2 payments
+      0 differences
+      day 1 closed
+      """
+  })
+}
+
 test "the day can't close with a sale open or in doubt" with scenarios {
   with_shop(() => {
     result =

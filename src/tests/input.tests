@@ -1,4 +1,4 @@
-// Input that's cut short, or has unusual line endings.
+// Input that's cut short, or has unusual line endings or amounts.
 import server/scenarios { CommandResult, run_command }
 import ./helpers/shop { outcome_of, with_shop }
 
@@ -60,4 +60,36 @@ test "a blank last line needs no newline" with scenarios {
 test "the input may have a byte-order mark and CR LF" with scenarios {
   expect outcome_of("\u{feff}sale 2\r\n\r\ncard ann\r\n") == outcome_of("sale 2\ncard ann\n")
   expect outcome_of("\u{feff}sale 2").0.stderr.contains("no newline")
+}
+
+test "the largest amount can be sold twice in a day, and a cent more is refused" with scenarios {
+  with_shop(() => {
+    input = "\u{feff}sale 92233720368547758.07\r\ncard ann\r\n\r\nsale 92233720368547758.08\r\n"
+      + "sale 92233720368547758.07\r\ncard a-card-with-a-long-name\r\nclose\r\n"
+    result = run_command("run shop", input)
+    expect result.stdout.trim() == """
+      sale 1-1: 92233720368547758.07 due
+      1-1-1 ann 92233720368547758.07: approved
+      1-1-1 ann 92233720368547758.07: confirmed
+      --------------------------------
+      RECEIPT 1-1
+      ann         92233720368547758.07
+      TOTAL       92233720368547758.07
+      --------------------------------
+      sale 1-2: 92233720368547758.07 due
+      1-2-1 a-card-with-a-long-name 92233720368547758.07: approved
+      1-2-1 a-card-with-a-long-name 92233720368547758.07: confirmed
+      --------------------------------
+      RECEIPT 1-2
+      a-card-with-a-long-name 92233720368547758.07
+      TOTAL       92233720368547758.07
+      --------------------------------
+      totals for day 1
+        till: 184467440737095516.14 in 2 payments
+        processor: 184467440737095516.14 in 2 payments
+      0 differences
+      day 1 closed
+      """
+    expect result.exit_code == 1 and result.stderr.contains("line 4: expected an amount")
+  })
 }

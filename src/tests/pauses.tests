@@ -204,6 +204,44 @@ test "a refused card, refund or close pauses the bill, and keeps its own message
   })
 }
 
+test "a bill is paid after two unanswered cards and two pauses" with scenarios {
+  with_shop(() => {
+    result = run_till(
+      "sale 30; card silent 5; card late; card ann 10; total 9.99; card bob; resume; card 4111;"
+        + "resume; card bob; close",
+      "--timeout 500ms",
+    )
+    expect result.stdout.trim() == """
+      sale 1-1: 30.00 due
+      1-1-1 silent 5.00: no answer
+      1-1-1 silent 5.00: reversed
+      sale 1-1: 30.00 due
+      1-1-2 late 30.00: no answer
+      1-1-2 late 30.00: reversed
+      sale 1-1: 30.00 due
+      1-1-3 ann 10.00: approved
+      sale 1-1: 20.00 due
+      sale 1-1: 20.00 due
+      sale 1-1: 20.00 due
+      1-1-4 bob 20.00: approved
+      1-1-3 ann 10.00: confirmed
+      1-1-4 bob 20.00: confirmed
+      --------------------------------
+      RECEIPT 1-1
+      ann                        10.00
+      bob                        20.00
+      TOTAL                      30.00
+      --------------------------------
+      totals for day 1
+        till: 30.00 in 2 payments
+        processor: 30.00 in 2 payments
+      0 differences
+      day 1 closed
+      """
+    expect result.exit_code == 1 and result.stderr.contains("10.00 is already paid")
+  })
+}
+
 test "a pause outlasts the retries, and comes before the test of what's due" with scenarios {
   with_shop(() => {
     process = start_command("run shop")

@@ -237,6 +237,89 @@ test "no part is asked after one that's unanswered, as the journal shows" with s
   })
 }
 
+test "a lost, a silent and a late refund are each canceled and reversed" with scenarios {
+  with_shop(() => {
+    result = run_till(
+      "sale 9; card refund-lost 2; card declined; card refund-silent 3; card refund-late;"
+        + "refund 1-1; refund 1-1 refund-silent; refund 1-1 refund-lost 1; close",
+      "--timeout 500ms",
+    )
+    expect result.exit_code == 0
+    expect result.stdout.trim() == """
+      sale 1-1: 9.00 due
+      1-1-1 refund-lost 2.00: approved
+      sale 1-1: 7.00 due
+      1-1-2 declined 7.00: declined
+      sale 1-1: 7.00 due
+      1-1-3 refund-silent 3.00: approved
+      sale 1-1: 4.00 due
+      1-1-4 refund-late 4.00: approved
+      1-1-1 refund-lost 2.00: confirmed
+      1-1-3 refund-silent 3.00: confirmed
+      1-1-4 refund-late 4.00: confirmed
+      --------------------------------
+      RECEIPT 1-1
+      refund-lost                 2.00
+      refund-silent               3.00
+      refund-late                 4.00
+      TOTAL                       9.00
+      --------------------------------
+      refund 1-2: 9.00 of sale 1-1
+      1-2-1 refund-late -4.00: no answer
+      refund 1-2: canceled
+      1-2-1 refund-late -4.00: reversed
+      refund 1-3: 3.00 of sale 1-1
+      1-3-1 refund-silent -3.00: no answer
+      refund 1-3: canceled
+      1-3-1 refund-silent -3.00: reversed
+      refund 1-4: 1.00 of sale 1-1
+      1-4-1 refund-lost -1.00: no answer
+      refund 1-4: canceled
+      1-4-1 refund-lost -1.00: reversed
+      totals for day 1
+        till: 9.00 in 3 payments
+        processor: 9.00 in 3 payments
+      0 differences
+      day 1 closed
+      """
+
+    journal = run_command("journal shop")
+    expect journal.exit_code == 0
+    expect journal.stdout.trim() == """
+      began      sale 1-1 9.00
+      requested  1-1-1 refund-lost 2.00
+      approved   1-1-1 refund-lost 2.00
+      requested  1-1-2 declined 7.00
+      declined   1-1-2 declined 7.00
+      requested  1-1-3 refund-silent 3.00
+      approved   1-1-3 refund-silent 3.00
+      requested  1-1-4 refund-late 4.00
+      approved   1-1-4 refund-late 4.00
+      confirmed  1-1-1 refund-lost 2.00
+      confirmed  1-1-3 refund-silent 3.00
+      confirmed  1-1-4 refund-late 4.00
+      printing   sale 1-1
+      printed    sale 1-1
+      began      refund 1-2 9.00 of sale 1-1
+      requested  1-2-1 refund-late -4.00
+      unanswered 1-2-1 refund-late -4.00
+      abandoned  refund 1-2
+      reversed   1-2-1 refund-late -4.00
+      began      refund 1-3 3.00 of sale 1-1
+      requested  1-3-1 refund-silent -3.00
+      unanswered 1-3-1 refund-silent -3.00
+      abandoned  refund 1-3
+      reversed   1-3-1 refund-silent -3.00
+      began      refund 1-4 1.00 of sale 1-1
+      requested  1-4-1 refund-lost -1.00
+      unanswered 1-4-1 refund-lost -1.00
+      abandoned  refund 1-4
+      reversed   1-4-1 refund-lost -1.00
+      closed     day 1
+      """
+  })
+}
+
 test "a refund in doubt keeps the day open, and a restart decides as for a sale" with scenarios {
   with_shop(() => {
     first = run_till(
