@@ -1,9 +1,10 @@
 // The till's record of its sales. It's rebuilt at each start from the events in the journal.
 import bytes { Bytes }
+import ./ids { Kind, Reference, SaleId, rank_of }
 import ./money { Amount }
-import ./protocol { Reference, Request, rank_of }
-import ./refund { Denial, Drawn, Refund, SaleId, Terms, cents_drawn, cents_in, plan, total_of }
-import ./sale { Advice, Kind, Part, Refusal, Sale, Step }
+import ./protocol { Advice, Request }
+import ./refund { Denial, Drawn, Terms, cents_drawn, cents_in, plan, total_of }
+import ./sale { Part, Refund, Refusal, Sale, Step }
 
 pub type Event =
   | began(total: Amount)
@@ -371,7 +372,7 @@ pub spec fn Book.has_nothing_for(self, reference: Reference) -> Bool {
 pub fn Book.has_confirmed(self, reference: Reference) -> Bool {
   claim if reference.day != @day { result == not @has_nothing_for(reference) }
 
-  sale = @sale(SaleId { day: reference.day, sale: reference.sale }) else return false
+  sale = @sale(reference.sale_id()) else return false
   sale.parts.get(reference.part)?.stage == :confirmed
 }
 

@@ -2,12 +2,14 @@
 import io
 import tasks
 import server/wal
+import ./book { Unfinished }
+import ./card { Card }
+import ./ids { SaleId }
 import ./link { Link }
 import ./money { Amount }
-import ./refund { Denial, SaleId, Terms }
+import ./refund { Denial, Terms }
 import ./rules { has_lost_no_save, is_new, is_repeat, is_saved_first, uses_new_references }
-import ./sale { Card, Refusal }
-import ./book { Unfinished }
+import ./sale { Refusal }
 import ./saved_book { SavedBook }
 import ./till { Obstacle, Paused, Till }
 

@@ -1,8 +1,9 @@
 // Compares the till's day with the processor's.
 import ./book { Book }
+import ./ids { Kind, Reference }
 import ./money { Amount, SignedAmount }
-import ./protocol { Charge, Reference, Statement }
-import ./sale { Kind, Part, Sale }
+import ./protocol { Charge, Statement }
+import ./sale { Part, Sale }
 
 spec fn charge_in(book: Book, reference: Reference) -> Charge? {
   part = try book.part(reference)

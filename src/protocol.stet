@@ -1,45 +1,19 @@
 // What the till and the processor say to each other. Each message is one line of JSON.
 import bytes { Bytes }
 import json { Json }
+import ./card { Card }
+import ./ids { Reference }
 import ./money { Amount, SignedAmount }
-import ./sale { Advice, Card }
-
-// Names one card's payment for good. Days count from 1. `sale` and `part` are positions, and are
-// shown counting from 1, as in "1-3-2".
-pub data Reference { day: Size, sale: Size, part: Size }
-
-// Puts references in the order in which the till gives them out.
-pub spec fn Reference.rank(self) -> Int { rank_of(@day, @sale + 1, @part + 1) }
-
-// Orders by day, then sale, then part, since a position fits in 64 bits.
-pub spec fn rank_of(day: Int, sale: Int, part: Int) -> Int { (day << 128) + (sale << 64) + part }
-
-pub Reference is Shown {
-  fn text(self) -> Text { "{@day}-{@sale + 1}-{@part + 1}" }
-}
-
-pub fn read_position(text: Str) -> Size? { Size.of(i128(try text.parse_digits(10)) - 1) }
-
-pub Reference is FromText {
-  fn read(text: Str) -> Reference? {
-    [day, sale, part] = text.split('-').list() else return none
-    Reference {
-      day: try Size.of(try day.parse_digits(10)),
-      sale: try read_position(sale),
-      part: try read_position(part),
-    }
-  }
-}
-
-test "a reference reads back" (reference: Reference) {
-  expect Reference.read("{reference}") == reference
-}
-
-expect Reference.read("1-0-1") is none
 
 // One part of a refund: an amount to give back to the card that made a payment.
 pub data Draw { payment: Reference, card: Card, amount: Amount }
 
+// A message that the processor can't refuse, and that's repeated until it's acknowledged.
+pub type Advice = confirm | reverse
+
+// The till closes a day with `reconcile`, and never sends `statement`. That case has to stay, since
+// earlier versions sent it, and the stand-in replays every request in its journal at each start.
+// Tests also use it to look at one day alone.
 pub type Request =
   | authorize(Reference, Card, Amount)  // This is never sent twice.
   | advise(Reference, Advice)

@@ -1,29 +1,13 @@
 // Works out which of a sale's payments a refund draws on.
-import bytes { Bytes }
+import ./card { Card }
+import ./ids { Reference, SaleId }
 import ./money { Amount, Money }
-import ./protocol { Draw, Reference, read_position }
-import ./sale { Card, Part }
-
-// Names a sale or a refund for good. It's shown as a Reference is, as in "1-3".
-pub data SaleId { day: Size, sale: Size }
-
-pub SaleId is Bytes
-
-pub SaleId is Shown {
-  fn text(self) -> Text { "{@day}-{@sale + 1}" }
-}
-
-pub fn SaleId.read(text: Str) -> SaleId? {
-  [day, sale] = text.split('-').list() else return none
-  SaleId { day: try Size.of(try day.parse_digits(10)), sale: try read_position(sale) }
-}
+import ./protocol { Draw }
+import ./sale { Part }
 
 // What the cashier asked for. With no card, any card's payments count. With no amount, it's all
 // that's left of them.
 pub data Terms { of: SaleId, card: Card? = none, amount: Amount? = none }
-
-// Each draw becomes one part, in this order.
-pub data Refund { of: SaleId, draws: List<Draw> }
 
 pub type Denial = no_such_sale | card_did_not_pay | too_little_left(Money)
 

@@ -32,9 +32,3 @@ test "with a name, only that card's payments count" {
   stranger: Card = each("cat", "dan", "eve", "Bob")
   expect drawn.refund(stranger, 99) fails :card_did_not_pay
 }
-
-test "a sale's number reads back" (id: SaleId) { expect SaleId.read("{id}") == id }
-
-test "other words aren't a sale's number" {
-  expect SaleId.read(each("", "1", "1-", "-1", "1-0", "1-1-1", "+1-1", "a-1")) is none
-}

@@ -2,12 +2,14 @@
 import io
 import server/wal
 import ./book { Book }
+import ./card { Card }
 import ./closing
+import ./ids { Reference }
 import ./link { Link }
 import ./money { Amount }
-import ./protocol { Draw, Reference, Request }
+import ./protocol { Advice, Draw, Request }
 import ./receipt
-import ./sale { Advice, Card, Part, Step }
+import ./sale { Part, Step }
 import ./saved_book { SavedBook }
 
 // Whether any payment or refund part that this asks for has just been saved, as just that.

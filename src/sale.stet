@@ -1,18 +1,10 @@
 // One bill, the cards that pay it, and the steps that take it from stage to stage. A refund goes
 // through the same steps, so it's a Sale too, and is "paid" once all its parts are approved.
 import bytes { Bytes }
+import ./card { Card }
+import ./ids { Kind, SaleId }
 import ./money { Amount, Money }
-import ./protocol { Draw }
-import ./refund { Refund }
-
-// The name of a made-up card. It begins with a letter, so that a real card's number is refused.
-pub type Card = Text where is_card_name(it)
-
-fn is_card_name(name: Str) -> Bool {
-  not name.is_empty()
-    and name[0].is_letter()
-    and name.bytes.all(byte => byte.is_letter() or byte.is_digit() or byte == '-')
-}
+import ./protocol { Advice, Draw }
 
 pub type PartStage =
   | requested  // The request may have been sent, and has no answer yet.
@@ -51,9 +43,6 @@ pub type Step =
 
 pub Step is Bytes
 
-// A message that the processor can't refuse, and that's repeated until it's acknowledged.
-pub type Advice = confirm | reverse
-
 pub type Refusal = more_than_due(Money) | less_than_paid(Money) | out_of_order
 
 pub Refusal is Shown {
@@ -69,6 +58,9 @@ pub Refusal is Shown {
 spec fn share(part: Part) -> Int {
   if part.stage is :approved | :confirmed { part.amount.units } else { 0 }
 }
+
+// What a refund gives back, and of which sale. Each draw becomes one part, in this order.
+pub data Refund { of: SaleId, draws: List<Draw> }
 
 pub type Sale {
   pub readonly total: Amount,
@@ -108,8 +100,6 @@ pub type Sale {
 pub fn Sale.new(total: Amount, take refund: Refund? = none) -> Sale {
   Sale { total, due: total, parts: [], stage: :open, refund }
 }
-
-pub type Kind = sale | refund
 
 pub fn Sale.kind(self) -> Kind {
   if @refund is none { :sale } else { :refund }

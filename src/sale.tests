@@ -79,8 +79,3 @@ test "a bill can't be corrected while a card is being asked, or once it's paid o
   sale.apply(each(:approved(0), :abandoned))
   expect sale.apply(:corrected(40)) fails :out_of_order
 }
-
-test "a card's name isn't a number, and has no odd characters" {
-  expect is_card_name("visa-4")
-  expect not is_card_name(each("", "4111111111111111", "a b", "a\n", "-a"))
-}

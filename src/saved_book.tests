@@ -1,7 +1,8 @@
 import error
 import random
 import system { FakeDisk }
-import ./refund { SaleId, Terms }
+import ./ids { SaleId }
+import ./refund { Terms }
 import ./sale { Step }
 
 with Fs, Disk, FileInfo, FileControl = FakeDisk.new()

@@ -1,7 +1,8 @@
 // The stand-in processor's accounts. A few card names make it misbehave, as README.md lists.
+import ./card { Card }
+import ./ids { Reference }
 import ./money { Amount, Money }
-import ./protocol { Answer, Charge, Draw, Reference, Request, Statement }
-import ./sale { Advice, Card }
+import ./protocol { Advice, Answer, Charge, Draw, Request, Statement }
 
 const stubborn_reversals = 3
 

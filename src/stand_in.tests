@@ -1,4 +1,4 @@
-import ./sale { Card }
+import ./card { Card }
 
 const first = Reference { day: 1, sale: 0, part: 0 }
 

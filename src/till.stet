@@ -2,17 +2,19 @@
 import error
 import io
 import server/wal
+import ./card { Card }
 import ./closing
+import ./ids { Reference }
 import ./link { Link }
 import ./money { Amount, SignedAmount }
-import ./protocol { Answer, Draw, Reference, Request }
+import ./protocol { Advice, Answer, Draw, Request }
 import ./receipt
 import ./refund { Terms }
 import ./rules {
   has_lost_no_save, has_settled, has_settled_except, has_settled_since, is_new, is_receipt_for,
   is_repeat, is_saved_first, uses_new_references, was_reversed, was_sent,
 }
-import ./sale { Advice, Card, Sale, SaleStage, Step }
+import ./sale { Sale, SaleStage, Step }
 import ./saved_book { SavedBook }
 
 pub type Till {

@@ -1,6 +1,6 @@
 // A close's totals and differences, and what keeps a day open.
 import server/scenarios { main_host }
-import /src/protocol { Reference }
+import /src/ids { Reference }
 import ./helpers/shop { ask_processor, first_payment, run_and_forget, run_till, with_shop }
 
 test "each day closes with its own totals" with scenarios {

@@ -1,7 +1,7 @@
 // How a close reverses the holds that the till has nothing for.
 import server/scenarios { CommandResult, run_command, start_command, wait, write_file }
-import /src/protocol { Call, Draw, Reference, Request }
-import /src/sale { Advice }
+import /src/ids { Reference }
+import /src/protocol { Advice, Call, Draw, Request }
 import ./helpers/fake_processor { reply_line, with_processor }
 import ./helpers/shop {
   ask_processor, first_payment, journal_bytes, requests_heard, run_and_forget, run_till,

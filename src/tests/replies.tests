@@ -1,6 +1,7 @@
 // The processor's replies, and what the till makes of wrong ones.
 import server/scenarios { main_host }
-import /src/protocol { Answer, Reference }
+import /src/ids { Reference }
+import /src/protocol { Answer }
 import ./helpers/fake_processor { reply_line, with_processor }
 import ./helpers/shop {
   ask_processor, first_payment, requests_heard, run_till, saved_stages, with_machine,

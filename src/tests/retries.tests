@@ -1,6 +1,7 @@
 // When an unacknowledged confirmation or reversal is sent again, and when it isn't.
 import server/scenarios { CommandResult, start_command, wait }
-import /src/protocol { Call, Reference, Request }
+import /src/ids { Reference }
+import /src/protocol { Call, Request }
 import ./helpers/fake_processor { reply_line, with_processor }
 import ./helpers/shop {
   asked_for, first_payment, requests_heard, run_till, saved_stages, with_shop,

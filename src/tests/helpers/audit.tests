@@ -1,7 +1,8 @@
 // Checks that the receipts, the till's journal and the processor agree, whatever has gone wrong.
 import server/scenarios { run_command }
+import /src/ids { Reference }
 import /src/money { Money }
-import /src/protocol { Reference, Request }
+import /src/protocol { Request }
 import ./shop { asked_for, requests_heard, run_till, statement_of, with_shop }
 
 pub fn survives_faults(commands: Str) {

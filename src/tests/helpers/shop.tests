@@ -3,8 +3,9 @@ import bytes
 import json
 import server/scenarios { CommandResult, main_host, read_file_bytes, run_command, write_file }
 import server/wal
+import /src/ids { Reference }
 import /src/main
-import /src/protocol { Answer, Call, Reference, Reply, Request, Statement }
+import /src/protocol { Answer, Call, Reply, Request, Statement }
 
 pub const first_payment = Reference { day: 1, sale: 0, part: 0 }
 
