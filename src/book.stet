@@ -45,11 +45,11 @@ pub table stage_of(event: Event) -> Stage {
   :closed                       => :closed
 }
 
-pub data Unfinished { kind: Kind, name: Text, is_open: Bool }
+pub data Unfinished { kind: Kind, id: SaleId, is_open: Bool }
 
 pub Unfinished is Shown {
   fn text(self) -> LogLine {
-    if @is_open { "{@kind} {@name} is still open" } else { "{@kind} {@name} is still in doubt" }
+    if @is_open { "{@kind} {@id} is still open" } else { "{@kind} {@id} is still in doubt" }
   }
 }
 
@@ -297,7 +297,7 @@ fn Book.refund_for(self, terms: Terms) -> Sale {
   sale = @sale(terms.of) else fail Denial.no_such_sale
   if not sale.stage.is_paid or sale.kind() is :refund { fail Denial.no_such_sale }
   if sale.is_in_doubt() {
-    fail Unfinished { kind: :sale, name: "{terms.of}", is_open: false }
+    fail Unfinished { kind: :sale, id: terms.of, is_open: false }
   }
 
   // An earlier refund can't be in doubt, or the latest would have been refused.
@@ -321,12 +321,12 @@ pub fn Book.check_finished(self) {
 }
 
 fn Book.unfinished(self, at: Size) -> Unfinished {
-  Unfinished { kind: @sales[at].kind(), name: @sale_name(at), is_open: @sales[at].stage is :open }
+  Unfinished { kind: @sales[at].kind(), id: @sale_id(at), is_open: @sales[at].stage is :open }
 }
 
-pub fn Book.sale_name(self, at: Size) -> Text { "{@day}-{at + 1}" }
+pub fn Book.sale_id(self, at: Size) -> SaleId { SaleId { day: @day, sale: at } }
 
-pub fn Book.title(self, at: Size) -> Text { "{@sales[at].kind()} {@sale_name(at)}" }
+pub fn Book.title(self, at: Size) -> Text { "{@sales[at].kind()} {@sale_id(at)}" }
 
 pub fn Book.reference(self, sale: Size, part: Size) -> Reference {
   Reference { day: @day, sale, part }

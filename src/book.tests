@@ -1,3 +1,10 @@
+const first_sale = SaleId { day: 1, sale: 0 }
+const all_of_first = Event.began_refund(Terms { of: first_sale })
+
+fn Book.follow(edit self, steps: [Step]) {
+  for step in steps { @apply(:stepped(@sales.size - 1, step)) }
+}
+
 fn Book.sell(edit self, total: Amount, steps: [Step]) {
   @apply(:began(total))
   @follow(steps)
@@ -9,7 +16,7 @@ test "an earlier sale's reversal holds up the close, but not the next sale" {
   book.sell(7, [:requested("bob", 7), :approved(0), :confirmed(0), :printing, :printed])
   expect book.advices_owed(0) == [(Reference { day: 1, sale: 0, part: 0 }, :reverse)]
   expect book.advices_owed(1).is_empty()
-  expect book.apply(:closed) fails Unfinished { kind: :sale, name: "1-1", is_open: false }
+  expect book.apply(:closed) fails Unfinished { kind: :sale, id: first_sale, is_open: false }
 
   book.apply(:stepped(0, :reversed(0)))
   book.apply(:closed)
@@ -21,7 +28,7 @@ test "one bill is open at a time" {
   expect book.open_sale() is none
   book.sell(5, [])
   expect book.open_sale() == 0
-  expect book.apply(:began(7)) fails Unfinished { kind: :sale, name: "1-1", is_open: true }
+  expect book.apply(:began(7)) fails Unfinished { kind: :sale, id: first_sale, is_open: true }
 }
 
 test "no journal makes the replay panic" (events: List<Event>) {
@@ -31,12 +38,6 @@ test "no journal makes the replay panic" (events: List<Event>) {
   }
 
   expect book.sales.size <= events.count(event => event is :began(_))
-}
-
-const all_of_first = Event.began_refund(Terms { of: SaleId { day: 1, sale: 0 } })
-
-fn Book.follow(edit self, steps: [Step]) {
-  for step in steps { @apply(:stepped(@sales.size - 1, step)) }
 }
 
 // Returns a book whose first sale was paid with 2.00 from ann and 3.00 from bob.
@@ -64,8 +65,9 @@ test "a canceled refund's money can be refunded once it's reversed, on any later
   book.apply(:closed)
   book.apply(all_of_first)
   book.follow([:requested("bob", 3), :approved(0), :abandoned])
-  expect book.apply(all_of_first) fails Unfinished { kind: :refund, name: "2-1", is_open: false }
-  expect book.apply(:closed) fails Unfinished { kind: :refund, name: "2-1", is_open: false }
+  refund_id = SaleId { day: 2, sale: 0 }
+  expect book.apply(all_of_first) fails Unfinished { kind: :refund, id: refund_id, is_open: false }
+  expect book.apply(:closed) fails Unfinished { kind: :refund, id: refund_id, is_open: false }
 
   book.follow([:reversed(0)])
   for _ in 0..each(0..3) { book.apply(:closed) }
@@ -77,7 +79,7 @@ test "a sale can't be refunded until every card's fate is agreed" {
   var book = Book()
   book.sell(5, [:requested("ann", 5), :unanswered(0), :requested("bob", 5), :approved(1)])
   book.follow([each(:reversed(0), :confirmed(1))])
-  expect book.apply(all_of_first) fails Unfinished { kind: :sale, name: "1-1", is_open: false }
+  expect book.apply(all_of_first) fails Unfinished { kind: :sale, id: first_sale, is_open: false }
 }
 
 test "a refund's total can't be corrected" {

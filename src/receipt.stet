@@ -1,17 +1,19 @@
 // The receipt for a paid sale, or for a refund.
+import ./ids { SaleId }
 import ./money { Money }
 import ./sale { Sale }
 
 const width = 32
 const rule = "-".repeat(width)
 
-pub fn render(name: Str, sale: Sale, is_copy: Bool) -> Text {
+pub fn render(id: SaleId, sale: Sale, is_copy: Bool) -> Text {
   // It says what it's for and whether it's a copy, and lists just the cards that paid, and then the
   // total. A refund's amounts are negative.
+  spec number = "{id.day}-{id.sale + 1}"
   spec heading = if sale.refund is some(refund) {
-    "REFUND {name} OF {refund.of}"
+    "REFUND {number} OF {refund.of}"
   } else {
-    "RECEIPT {name}"
+    "RECEIPT {number}"
   }
 
   claim result.bytes
@@ -23,11 +25,7 @@ pub fn render(name: Str, sale: Sale, is_copy: Bool) -> Text {
       })
       + "{row("TOTAL", sale.signed(sale.total))}{rule}\n".bytes
 
-  title = if sale.refund is some(refund) {
-    "REFUND {name} OF {refund.of}"
-  } else {
-    "RECEIPT {name}"
-  }
+  title = if sale.refund is some(refund) { "REFUND {id} OF {refund.of}" } else { "RECEIPT {id}" }
 
   mark = if is_copy { " (COPY)" } else { "" }
   var text = "{rule}\n{title}{mark}\n"

@@ -4,7 +4,7 @@ import server/wal
 import ./book { Book }
 import ./card { Card }
 import ./closing
-import ./ids { Reference }
+import ./ids { Reference, SaleId }
 import ./link { Link }
 import ./money { Amount }
 import ./protocol { Advice, Draw, Request }
@@ -107,12 +107,12 @@ pub spec fn was_sent(reference: Reference, advice: Advice) -> Bool {
   }
 }
 
-// Whether this text is the latest receipt, and was made from this sale's name, cards and total.
+// Whether this text is the latest receipt, and was made from this sale's number, cards and total.
 pub spec fn is_receipt_for(text: [u8], book: Book, at: Size) -> Bool {
-  last receipt.render(name, bill, _) returned rendered
+  last receipt.render(id, bill, _) returned rendered
     and text == rendered.bytes
     and at < book.sales.size
-    and name == "{book.day}-{at + 1}"
+    and id == SaleId { day: book.day, sale: at }
     and bill.parts == book.sales[at].parts
     and bill.total == book.sales[at].total
     and bill.refund == book.sales[at].refund

@@ -4,7 +4,7 @@ import io
 import server/wal
 import ./card { Card }
 import ./closing
-import ./ids { Reference }
+import ./ids { Reference, SaleId }
 import ./link { Link }
 import ./money { Amount, SignedAmount }
 import ./protocol { Advice, Answer, Draw, Request }
@@ -49,10 +49,10 @@ pub table Obstacle | message: LogLine {
   hold_in_doubt    | "a hold is still in doubt"
 }
 
-pub data Paused { name: Text }
+pub data Paused { id: SaleId }
 
 pub Paused is Shown {
-  fn text(self) -> LogLine { "sale {@name} is paused: resume or abandon it" }
+  fn text(self) -> LogLine { "sale {@id} is paused: resume or abandon it" }
 }
 
 pub fn Till.new(take saved: SavedBook, take link: Link) -> Till { Till { saved, link } }
@@ -299,7 +299,7 @@ fn Till.open_sale(self) -> Size { @saved.book.open_sale() else fail Obstacle.no_
 
 fn Till.unpaused_sale(self) -> Size {
   at = @open_sale()
-  if @is_paused { fail Paused { name: @saved.book.sale_name(at) } }
+  if @is_paused { fail Paused { id: @saved.book.sale_id(at) } }
   at
 }
 
@@ -495,7 +495,7 @@ fn Till.print_receipt(edit self, at: Size) {
 
   is_copy = @saved.book.sales[at].stage is :printing
   if not is_copy { @saved.record(:stepped(at, :printing)) }
-  io.write_stdout(receipt.render(@saved.book.sale_name(at), @saved.book.sales[at], is_copy))
+  io.write_stdout(receipt.render(@saved.book.sale_id(at), @saved.book.sales[at], is_copy))
   @saved.record(:stepped(at, :printed))
 }
 
