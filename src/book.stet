@@ -1,10 +1,11 @@
 // The till's record of its sales. It's rebuilt at each start from the events in the journal.
 import bytes { Bytes }
-import ./ids { Kind, Reference, SaleId, rank_of }
+import ./ids { Reference, SaleId, rank_of }
 import ./money { Amount }
 import ./protocol { Advice, Request }
-import ./refund { Denial, Drawn, Terms, cents_drawn, cents_in, plan, total_of }
-import ./sale { Part, Refund, Refusal, Sale, Step }
+import ./refund { Drawn, Terms, cents_drawn, cents_in, plan, total_of }
+import ./refusal { Refusal }
+import ./sale { OutOfOrder, Part, Refund, Sale, Step }
 
 pub type Event =
   | began(total: Amount)
@@ -43,14 +44,6 @@ pub table stage_of(event: Event) -> Stage {
   :stepped(_, :printing)        => :printing
   :stepped(_, :printed)         => :printed
   :closed                       => :closed
-}
-
-pub data Unfinished { kind: Kind, id: SaleId, is_open: Bool }
-
-pub Unfinished is Shown {
-  fn text(self) -> LogLine {
-    if @is_open { "{@kind} {@id} is still open" } else { "{@kind} {@id} is still in doubt" }
-  }
 }
 
 pub type Book {
@@ -233,7 +226,7 @@ pub fn Book.apply(edit self, event: Event) {
       @sales.push(sale)
     }
     :stepped(at, step) => {
-      if at >= @sales.size { fail Refusal.out_of_order }
+      if at >= @sales.size { fail OutOfOrder {} }
       @sales[at].apply(step)
       if step is :abandoned { @drawn.remove(@sales[at].draws()) }
     }
@@ -294,11 +287,9 @@ fn Book.refund_for(self, terms: Terms) -> Sale {
   }
 
   if @open_sale() is some(at) { fail @unfinished(at) }
-  sale = @sale(terms.of) else fail Denial.no_such_sale
-  if not sale.stage.is_paid or sale.kind() is :refund { fail Denial.no_such_sale }
-  if sale.is_in_doubt() {
-    fail Unfinished { kind: :sale, id: terms.of, is_open: false }
-  }
+  sale = @sale(terms.of) else fail Refusal.no_such_sale
+  if not sale.stage.is_paid or sale.kind() is :refund { fail Refusal.no_such_sale }
+  if sale.is_in_doubt() { fail Refusal.still_in_doubt(:sale, terms.of) }
 
   // An earlier refund can't be in doubt, or the latest would have been refused.
   if @latest_refunds.get(terms.of) is some(at) and @sales[at].is_in_doubt() { fail @unfinished(at) }
@@ -320,8 +311,9 @@ pub fn Book.check_finished(self) {
   if @first_unfinished() is some(at) { fail @unfinished(at) }
 }
 
-fn Book.unfinished(self, at: Size) -> Unfinished {
-  Unfinished { kind: @sales[at].kind(), id: @sale_id(at), is_open: @sales[at].stage is :open }
+fn Book.unfinished(self, at: Size) -> Refusal {
+  (kind, id) = (@sales[at].kind(), @sale_id(at))
+  if @sales[at].stage is :open { :still_open(kind, id) } else { :still_in_doubt(kind, id) }
 }
 
 pub fn Book.sale_id(self, at: Size) -> SaleId { SaleId { day: @day, sale: at } }

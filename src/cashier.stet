@@ -2,16 +2,15 @@
 import io
 import tasks
 import server/wal
-import ./book { Unfinished }
 import ./card { Card }
 import ./ids { SaleId }
 import ./link { Link }
 import ./money { Amount }
-import ./refund { Denial, Terms }
+import ./refund { Terms }
+import ./refusal { Refusal }
 import ./rules { has_lost_no_save, is_new, is_repeat, is_saved_first, uses_new_references }
-import ./sale { Refusal }
 import ./saved_book { SavedBook }
-import ./till { Obstacle, Paused, Till }
+import ./till { Till }
 
 const retry_interval = 5s
 const byte_order_mark = "\u{feff}"
@@ -25,14 +24,6 @@ type Order =
   | refund(Terms)
   | close
 
-table Typo  | message: LogLine {
-  command   | "expected sale AMOUNT, card NAME [AMOUNT], total AMOUNT, resume, abandon, refund SALE [NAME] [AMOUNT] or close"
-  amount    | "expected an amount above zero, such as 12.50"
-  card      | "expected a card's name: a letter, and then letters, digits or dashes"
-  sale      | "expected a sale's number, such as 1-2"
-  cut_short | "the line has no newline, so it may be cut short"
-}
-
 // Returns the next line with its newline, if it has one. The reader's own `read_line` hides that.
 fn read_line(edit input: io.Reader) -> Text? {
   start = input.position()
@@ -43,7 +34,7 @@ fn read_line(edit input: io.Reader) -> Text? {
 }
 
 fn parse_order(line: Str) -> Order {
-  if not line.ends_with("\n") { fail Typo.cut_short }
+  if not line.ends_with("\n") { fail Refusal.cut_short }
   match line.words().list() {
     ["sale", total] => :sale(parse_amount(total))
     ["card", name] => :card(parse_card(name), none)
@@ -59,15 +50,16 @@ fn parse_order(line: Str) -> Order {
     ["refund", sale, name, amount] =>
       :refund(Terms { of: parse_sale(sale), card: parse_card(name), amount: parse_amount(amount) })
     ["close"] => :close
-    else => fail Typo.command
+    else => fail Refusal.bad_command
   }
 }
 
-fn parse_amount(word: Str) -> Amount { money.read_amount(word) else fail Typo.amount }
-fn parse_card(word: Str) -> Card { Card.of(word) else fail Typo.card }
-fn parse_sale(word: Str) -> SaleId { SaleId.read(word) else fail Typo.sale }
+fn parse_amount(word: Str) -> Amount { money.read_amount(word) else fail Refusal.bad_amount }
+fn parse_card(word: Str) -> Card { Card.of(word) else fail Refusal.bad_card_name }
+fn parse_sale(word: Str) -> SaleId { SaleId.read(word) else fail Refusal.bad_sale_number }
 
-// Returns any complaint for the cashier. A failure has to stop the till.
+// Returns any complaint for the cashier. Any failure but a Refusal has to stop the till: it can't
+// save or print, or it has tried a step that's OutOfOrder, and so has lost track of its own sale.
 fn obey(edit till: Till, line: Str) -> LogLine? {
   claim if succeeds { has_lost_no_save() }
   claim uses_new_references(old till.saved.book, till.saved.book)
@@ -109,16 +101,10 @@ fn obey(edit till: Till, line: Str) -> LogLine? {
       :refund(terms) => till.refund(terms)
       :close => if not till.close_day() { return "the day closed with differences" }
     }
-  } catch e {
+  } catch Refusal(refusal) {
     // The cards that follow may count on this line, so they mustn't pay the bill as it stands.
     till.pause()
-    return match e {
-      Typo(typo) => typo.message
-      Obstacle(obstacle) => obstacle.message
-      Refusal(:more_than_due(_) | :less_than_paid(_)) | Unfinished(_) | Paused(_) | Denial(_) =>
-        "{e}"
-      else => fail e
-    }
+    return "{refusal}"
   }
 
   none

@@ -3,23 +3,12 @@ import ./card { Card }
 import ./ids { Reference, SaleId }
 import ./money { Amount, Money }
 import ./protocol { Draw }
+import ./refusal { Refusal }
 import ./sale { Part }
 
 // What the cashier asked for. With no card, any card's payments count. With no amount, it's all
 // that's left of them.
 pub data Terms { of: SaleId, card: Card? = none, amount: Amount? = none }
-
-pub type Denial = no_such_sale | card_did_not_pay | too_little_left(Money)
-
-pub Denial is Shown {
-  fn text(self) -> LogLine {
-    match self {
-      :no_such_sale => "no such paid sale"
-      :card_did_not_pay => "that card didn't pay this sale"
-      :too_little_left(left) => "only {left} is left to refund"
-    }
-  }
-}
 
 pub spec fn cents_drawn(draws: [Draw], payment: Reference) -> Int {
   claim result >= 0
@@ -89,13 +78,13 @@ pub fn plan(terms: Terms, parts: [Part], drawn: Drawn) -> List<Draw> {
   }
 
   if terms.card is some(card) and not parts.any(part => part.pays() and part.card == card) {
-    fail Denial.card_did_not_pay
+    fail Refusal.card_did_not_pay
   }
 
   balances = balances_of(terms, parts, drawn)
   left = total_of(balances)
   wanted: Money = terms.amount else left
-  if left == 0 or wanted > left { fail Denial.too_little_left(left) }
+  if left == 0 or wanted > left { fail Refusal.too_little_left(left) }
   first_draws(balances, wanted)
 }
 

@@ -5,6 +5,7 @@ import ./card { Card }
 import ./ids { Kind, SaleId }
 import ./money { Amount, Money }
 import ./protocol { Advice, Draw }
+import ./refusal { Refusal }
 
 pub type PartStage =
   | requested  // The request may have been sent, and has no answer yet.
@@ -43,16 +44,12 @@ pub type Step =
 
 pub Step is Bytes
 
-pub type Refusal = more_than_due(Money) | less_than_paid(Money) | out_of_order
+// A step that the sale isn't ready for. No line of the cashier's can lead to one, so it isn't a
+// Refusal: it means a bug in the till, or a journal that makes no sense.
+pub data OutOfOrder {}
 
-pub Refusal is Shown {
-  fn text(self) -> LogLine {
-    match self {
-      :more_than_due(due) => "only {due} is due"
-      :less_than_paid(paid) => "{paid} is already paid"
-      :out_of_order => "the sale isn't at that stage"
-    }
-  }
+pub OutOfOrder is Shown {
+  fn text(self) -> LogLine { "the sale isn't at that stage" }
 }
 
 spec fn share(part: Part) -> Int {
@@ -194,7 +191,7 @@ pub fn Sale.apply(edit self, step: Step) {
     @stage.is_paid and every at, was in old @parts { share(@parts[at]) == share(was) }
   }
 
-  if not @is_ready_for(step) { fail Refusal.out_of_order }
+  if not @is_ready_for(step) { fail OutOfOrder {} }
   match step {
     :requested(card, amount) => {
       if amount > @due { fail Refusal.more_than_due(@due) }

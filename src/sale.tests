@@ -33,10 +33,10 @@ test "a restart's decision follows a split bill from stage to stage" {
 test "nothing is confirmed until the whole bill is paid" {
   var sale = sale_after([:requested("ann", 10), :approved(0), :requested("bob", 20)])
   expect sale.advices() == [none, none]
-  expect sale.apply(:confirmed(0)) fails :out_of_order
+  expect sale.apply(:confirmed(0)) fails OutOfOrder {}
   sale.apply(:approved(1))
   expect sale.advices() == [:confirm, :confirm]
-  expect sale.apply(:abandoned) fails :out_of_order
+  expect sale.apply(:abandoned) fails OutOfOrder {}
 }
 
 test "abandoning reverses the approved and the unanswered, but not the declined" {
@@ -53,7 +53,7 @@ test "abandoning reverses the approved and the unanswered, but not the declined"
 }
 
 test "an approval that comes after the till gave up doesn't count" {
-  expect sale_after([:requested("ann", 30), :unanswered(0), :approved(0)]) fails :out_of_order
+  expect sale_after([:requested("ann", 30), :unanswered(0), :approved(0)]) fails OutOfOrder {}
 }
 
 test "a card can't pay more than is due" {
@@ -61,12 +61,12 @@ test "a card can't pay more than is due" {
     :requested("ann", 10),
     :approved(0),
     :requested("bob", 20.01),
-  ]) fails :more_than_due(_)
+  ]) fails Refusal.more_than_due(_)
 }
 
 test "a total can come down to what the approved cards have paid, which pays the bill" {
   var sale = sale_after([:requested("ann", 10), :approved(0), :requested("bob", 5), :unanswered(1)])
-  expect sale.apply(:corrected(9.99)) fails :less_than_paid(_)
+  expect sale.apply(:corrected(9.99)) fails Refusal.less_than_paid(_)
   sale.apply(:corrected(10.01))
   expect sale.due == 0.01 and sale.advices() == [none, :reverse]
   sale.apply(:corrected(10))
@@ -75,7 +75,7 @@ test "a total can come down to what the approved cards have paid, which pays the
 
 test "a bill can't be corrected while a card is being asked, or once it's paid or canceled" {
   var sale = sale_after([:requested("ann", 30)])
-  expect sale.apply(:corrected(20)) fails :out_of_order
+  expect sale.apply(:corrected(20)) fails OutOfOrder {}
   sale.apply(each(:approved(0), :abandoned))
-  expect sale.apply(:corrected(40)) fails :out_of_order
+  expect sale.apply(:corrected(40)) fails OutOfOrder {}
 }

@@ -4,12 +4,13 @@ import io
 import server/wal
 import ./card { Card }
 import ./closing
-import ./ids { Reference, SaleId }
+import ./ids { Reference }
 import ./link { Link }
 import ./money { Amount, SignedAmount }
 import ./protocol { Advice, Answer, Draw, Request }
 import ./receipt
 import ./refund { Terms }
+import ./refusal { Refusal }
 import ./rules {
   has_lost_no_save, has_settled, has_settled_except, has_settled_since, is_new, is_receipt_for,
   is_repeat, is_saved_first, uses_new_references, was_reversed, was_sent,
@@ -42,18 +43,6 @@ pub type Till {
       has_lost_no_save() and is_saved_first(request) and is_new(request, old @saved.book)
     }
   }
-
-pub table Obstacle | message: LogLine {
-  no_open_sale     | "no sale is open"
-  no_statement     | "the processor didn't send its totals"
-  hold_in_doubt    | "a hold is still in doubt"
-}
-
-pub data Paused { id: SaleId }
-
-pub Paused is Shown {
-  fn text(self) -> LogLine { "sale {@id} is paused: resume or abandon it" }
-}
 
 pub fn Till.new(take saved: SavedBook, take link: Link) -> Till { Till { saved, link } }
 
@@ -226,7 +215,7 @@ pub fn Till.close_day(edit self) -> Bool {
   @saved.book.check_finished()
 
   day = @saved.book.day
-  some(:statement(heard)) = @ask(:reconcile(day)) else fail Obstacle.no_statement
+  some(:statement(heard)) = @ask(:reconcile(day)) else fail Refusal.no_statement
   ours = closing.expected_statement(@saved.book)
   theirs = closing.select(@saved.book, heard)
 
@@ -295,11 +284,11 @@ pub fn Till.shut_down(edit self) -> Bool {
   @saved.book.first_unfinished() is none
 }
 
-fn Till.open_sale(self) -> Size { @saved.book.open_sale() else fail Obstacle.no_open_sale }
+fn Till.open_sale(self) -> Size { @saved.book.open_sale() else fail Refusal.no_open_sale }
 
 fn Till.unpaused_sale(self) -> Size {
   at = @open_sale()
-  if @is_paused { fail Paused { id: @saved.book.sale_id(at) } }
+  if @is_paused { fail Refusal.paused(@saved.book.sale_id(at)) }
   at
 }
 
@@ -439,7 +428,7 @@ fn Till.reverse_holds(edit self, holds: Map<Reference, SignedAmount>) {
     every reference, _ in holds { was_reversed(reference) }
   }
 
-  claim if succeeds or fails Obstacle {
+  claim if succeeds or fails Refusal {
     Link.ask.calls.size == holds.size
       and every reference, _ in holds { was_sent(reference, :reverse) }
   }
@@ -454,7 +443,7 @@ fn Till.reverse_holds(edit self, holds: Map<Reference, SignedAmount>) {
     }
   }
 
-  if is_in_doubt { fail Obstacle.hold_in_doubt }
+  if is_in_doubt { fail Refusal.hold_in_doubt }
 }
 
 fn Till.ask(edit self, request: Request) -> Answer? {
