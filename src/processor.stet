@@ -2,7 +2,7 @@
 import bytes
 import io
 import json
-import ./journal
+import ./journal { Journal }
 import ./protocol { Call, Reply, Request }
 import ./stand_in { Accounts }
 
@@ -15,7 +15,7 @@ pub fn serve(folder: Path) {
   _lock = io.lock("{folder}/processor.lock")
 
   var accounts = Accounts()
-  var log = journal.open(folder, journal_name, record => {
+  var journal = Journal.open(folder, journal_name, record => {
     _ = accounts.handle(bytes.try_decode<Request>(record) else return false)
     true
   })
@@ -23,7 +23,7 @@ pub fn serve(folder: Path) {
   var held_back = ""  // Late replies, which go out just before the next one.
   io.each_stdin_line(line => {
     call = json.decode<Call>(line)
-    log.append(bytes.encode(call.request)) catch e { fail journal.explain(e, folder, journal_name) }
+    journal.append(bytes.encode(call.request))
     match accounts.handle(call.request) {
       :at_once(answer) => io.write_stdout(replace(edit held_back, "") + reply_line(call, answer))
       :late(answer) => held_back += reply_line(call, answer)

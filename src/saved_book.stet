@@ -3,15 +3,14 @@ import bytes
 import tasks
 import server/wal
 import ./book { Book, Event, Stage, stage_of }
-import ./journal
+import ./journal { Journal }
 
 const journal_name: Literal = "till"
 const killed_exit_code: u8 = 137
 
 pub type SavedBook {
   pub readonly book: Book,
-  folder: Path,
-  log: wal.BlockingLog,
+  journal: Journal,
   cut_before: Stage?,
   events: Events,  // Those that the log had at the start, and those that it has been given since.
 }
@@ -40,12 +39,12 @@ pub fn SavedBook.open(folder: Path, cut_before: Stage?) -> SavedBook {
   }
 
   var book = Book(), events: Events = proof_only([])
-  log = journal.open(folder, journal_name, record => {
+  journal = Journal.open(folder, journal_name, record => {
     events = followed_by(events, replay(edit book, record) else return false)
     true
   })
 
-  SavedBook { book, folder, log, cut_before, events }
+  SavedBook { book, journal, cut_before, events }
 }
 
 // An event that the book refuses isn't saved. If the disk fails, the book may be ahead of the
@@ -69,7 +68,7 @@ pub fn SavedBook.record(edit self, event: Event) {
   @book.apply(event)
   @events = followed_by(@events, event)
   if @cut_before == stage_of(event) { tasks.quit(killed_exit_code) }
-  @log.append(bytes.encode(event)) catch e { fail journal.explain(e, @folder, journal_name) }
+  @journal.append(bytes.encode(event))
 }
 
 // Returns none if the record isn't an event that the book accepts.
@@ -89,11 +88,9 @@ fn replay(edit book: Book, record: [u8]) -> Event? {
 // Passes on each saved event, with the book as it was afterward. A till may be running meanwhile.
 pub fn each_event(folder: Path, visit: fn(Book, Event)) {
   var book = Book()
-  wal.read(folder, journal_name, record => {
+  journal.read(folder, journal_name, record => {
     event = replay(edit book, record) else return false
     visit(book, event)
     true
-  }) catch e {
-    fail journal.explain(e, folder, journal_name)
-  }
+  })
 }

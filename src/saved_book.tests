@@ -9,7 +9,7 @@ with Fs, Disk, FileInfo, FileControl = FakeDisk.new()
 
 // Cuts the power, and opens the book again.
 fn restarted(take saved: SavedBook) -> SavedBook {
-  wal.ended(saved.log)
+  journal.release(saved.journal)
   Disk.restart(0)
   SavedBook.open("shop", none)
 }
@@ -81,7 +81,7 @@ test "a record that makes no sense stops a start, and isn't skipped" {
   nonsense = each(copy "nonsense".bytes, bytes.encode(Event.stepped(0, :printed)))
   var saved = SavedBook.open("shop", none)
   saved.record(:began(5))
-  saved.log.append(nonsense)
+  saved.journal.append(nonsense)
   if each(false, true) { saved.record(:stepped(0, :abandoned)) }
   expect restarted(saved) fails error.Error { cause: :damaged, .. }
   expect each_event("shop", (_, _) => {}) fails error.Error { cause: :damaged, .. }

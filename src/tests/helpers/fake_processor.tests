@@ -2,7 +2,7 @@
 import bytes
 import io
 import json
-import /src/journal
+import /src/journal { Journal }
 import /src/protocol { Answer, Call, Reply }
 import ./shop { run_machine }
 
@@ -17,10 +17,10 @@ pub fn with_processor(respond: concurrent fn(Call) -> Text?, scene: fn()) {
 
 // Saves each request as the stand-in does, so that `requests_heard` works for both.
 fn play_processor(respond: fn(Call) -> Text?) {
-  var log = journal.open("shop", "processor", _ => true), input = io.stdin()
+  var journal = Journal.open("shop", "processor", _ => true), input = io.stdin()
   while input.read_line() is some(line) {
     call = json.decode<Call>(line)
-    log.append(bytes.encode(call.request))
+    journal.append(bytes.encode(call.request))
     io.write_stdout(respond(call) else return)
   }
 }
