@@ -420,3 +420,37 @@ pub fn Book.all_advices_owed(self) -> List<(Reference, Advice)> {
 
   owed
 }
+
+pub spec fn Book.counts_on(self, reference: Reference) -> Bool {
+  @part(reference)?.stage is some(:requested | :approved)
+}
+
+// Returns this advice for each card that a bill is still counting on. They're what the bill newly
+// owes when it's paid or canceled, since a card that it had given up on already had its reversal.
+pub fn Book.advices_for_holds(self, at: Size, advice: Advice) -> List<(Reference, Advice)> {
+  claim names_each_once(result)
+  claim every reference: Reference {
+    every kind: Advice {
+      result.has((reference, kind))
+        == (reference.sale == at and kind == advice and @counts_on(reference))
+    }
+  }
+
+  var advices = List<(Reference, Advice)>()
+  for position, part in @sales[at].parts {
+    invariant names_each_once(advices) and every item in advices { item.0.part < position }
+    invariant every reference: Reference {
+      every kind: Advice {
+        advices.has((reference, kind))
+          == (reference.sale == at
+            and reference.part < position
+            and kind == advice
+            and @counts_on(reference))
+      }
+    }
+
+    if part.stage is :requested | :approved { advices.push((@reference(at, position), advice)) }
+  }
+
+  advices
+}

@@ -77,23 +77,31 @@ spec fn was_just_acknowledged(reference: Reference, advice: Advice) -> Bool {
 
 // Whether the till has done all that it can for a sale: any receipt is out, and each confirmation
 // or reversal that's still owed has been sent.
-pub spec fn has_settled(book: Book, at: Size) -> Bool { has_settled_except(book, at, []) }
-
-pub spec fn has_settled_except(book: Book, at: Size, earlier: [(Reference, Advice)]) -> Bool {
+pub spec fn has_settled(book: Book, at: Size) -> Bool {
   at < book.sales.size
     and book.sales[at].stage is :open | :canceled | :printed
     and every reference: Reference {
       every advice: Advice {
-        if reference.sale == at and book.owes(reference, advice) {
-          was_sent(reference, advice) or earlier.has((reference, advice))
-        }
+        if reference.sale == at and book.owes(reference, advice) { was_sent(reference, advice) }
       }
     }
 }
 
-// Whether it has done so for the bill that was open in `was`, apart from what that already owed.
-pub spec fn has_settled_since(was: Book, book: Book) -> Bool {
-  was.open_sale() is some(at) and has_settled_except(book, at, was.advices_owed(at))
+// Whether each confirmation or reversal that `book` owes, and that `was` didn't, has been sent.
+pub spec fn has_sent_newly_owed(was: Book, book: Book) -> Bool {
+  every reference: Reference {
+    every advice: Advice {
+      if book.owes(reference, advice) { was.owes(reference, advice) or was_sent(reference, advice) }
+    }
+  }
+}
+
+pub spec fn owes_no_more(was: Book, book: Book) -> Bool {
+  every reference: Reference {
+    every advice: Advice {
+      if book.owes(reference, advice) { was.owes(reference, advice) }
+    }
+  }
 }
 
 // Whether this is a confirmation or a reversal that was already owed in this earlier book.

@@ -2,6 +2,7 @@
 import error
 import io
 import server/wal
+import ./book { names_each_once }
 import ./card { Card }
 import ./closing
 import ./ids { Reference }
@@ -12,8 +13,8 @@ import ./receipt
 import ./refund { Terms }
 import ./refusal { Refusal }
 import ./rules {
-  has_lost_no_save, has_settled, has_settled_except, has_settled_since, is_new, is_receipt_for,
-  is_repeat, is_saved_first, uses_new_references, was_reversed, was_sent,
+  has_lost_no_save, has_sent_newly_owed, has_settled, is_new, is_receipt_for, is_repeat,
+  is_saved_first, owes_no_more, uses_new_references, was_reversed, was_sent,
 }
 import ./sale { Sale, SaleStage, Step }
 import ./saved_book { SavedBook }
@@ -29,7 +30,16 @@ pub type Till {
   }
 
   // Only a start, a retry and a close, with their helpers, send what was already owed.
-  claim every method except [recover, retry, close_day, cancel, settle, advise, ask] {
+  claim every method except [
+    recover,
+    retry,
+    close_day,
+    settle,
+    complete_bill,
+    send_each,
+    advise,
+    ask,
+  ] {
     before Link.ask(_, request) { not is_repeat(request, old @saved.book) }
   }
 
@@ -74,10 +84,8 @@ pub fn Till.recover(edit self) {
 
     recovery = @saved.book.sales[at].recovery() else continue
     @show_sale(at, "left unfinished, decided to {recovery.name}")
-    match recovery {
-      :cancel => @cancel(at)
-      :confirm | :reprint | :reverse => @settle(at)
-    }
+    if recovery is :cancel { @cancel(at) }
+    @settle(at)
   }
 }
 
@@ -106,17 +114,16 @@ pub fn Till.correct_total(edit self, total: Amount) {
   claim if succeeds {
     @saved.book.sales.last()?.total == total
       and if @saved.book.open_sale() is none {
-        has_settled_since(old @saved.book, @saved.book)
+        has_sent_newly_owed(old @saved.book, @saved.book)
           and @saved.book.sales.last()?.stage == :printed
       }
   }
 
   at = @unpaused_sale()
   previous = @saved.book.sales[at].total
-  earlier = @saved.book.advices_owed(at)
   @saved.record(:stepped(at, :corrected(total)))
   @show_sale(at, "total corrected from {previous} to {total}")
-  if @saved.book.sales[at].stage.is_paid { @settle(at, earlier) } else { @show_due(at) }
+  if @saved.book.sales[at].stage.is_paid { @complete_bill(at) } else { @show_due(at) }
 }
 
 // Keeps any open bill from taking cards or corrections, until it's resumed.
@@ -131,7 +138,12 @@ pub fn Till.resume(edit self) {
 
 // Asks a card for an amount, or for all that's due.
 pub fn Till.take_card(edit self, card: Card, share: Amount?) {
-  claim if succeeds { has_settled_since(old @saved.book, @saved.book) }
+  // What the card newly makes owed is sent, and if it pays the bill, the receipt is out.
+  claim if succeeds {
+    (old @saved.book).open_sale() is some(open)
+      and @saved.book.sales.get(open)?.stage is some(:open | :printed)
+      and has_sent_newly_owed(old @saved.book, @saved.book)
+  }
 
   // No other card is asked, and no other amount.
   claim before Link.ask(_, request) {
@@ -146,19 +158,23 @@ pub fn Till.take_card(edit self, card: Card, share: Amount?) {
 
   at = @unpaused_sale()
   amount: Amount = share else @saved.book.sales[at].due
-  earlier = @saved.book.advices_owed(at)
-  @request_approval(at, card, amount)
-  @settle(at, earlier)
-  if @saved.book.open_sale() == at { @show_due(at) }
+  reference = @request_approval(at, card, amount)
+  if @saved.book.sales[at].parts[reference.part].stage is :reversing {
+    @send_each(at, [(reference, :reverse)])
+  }
+
+  if @saved.book.sales[at].stage.is_paid { @complete_bill(at) } else { @show_due(at) }
 }
 
 pub fn Till.abandon_sale(edit self) {
   claim if succeeds {
-    @saved.book.sales.last()?.stage == :canceled and has_settled_since(old @saved.book, @saved.book)
+    (old @saved.book).open_sale() is not none
+      and @saved.book.sales.last()?.stage == :canceled
+      and has_sent_newly_owed(old @saved.book, @saved.book)
   }
 
   at = @open_sale()
-  @cancel(at, earlier: @saved.book.advices_owed(at))
+  @abandon_bill(at)
   @is_paused = false
 }
 
@@ -188,10 +204,11 @@ pub fn Till.refund(edit self, terms: Terms) {
     invariant @saved.book.sales.size == at + 1 and @saved.book.sales[at].kind() is :refund
     invariant uses_new_references(old @saved.book, @saved.book) and has_lost_no_save()
 
-    @request_approval(at, draw.card, draw.amount)
+    _ = @request_approval(at, draw.card, draw.amount)
   }
 
-  if @saved.book.sales[at].stage.is_paid { @settle(at) } else { @cancel(at) }
+  if not @saved.book.sales[at].stage.is_paid { @cancel(at) }
+  @settle(at)
 }
 
 // Returns whether the processor agrees on every payment. The day closes either way, once any holds
@@ -267,7 +284,8 @@ pub fn Till.shut_down(edit self) -> Bool {
   claim if succeeds {
     every at, was in old @saved.book.sales {
       if was.stage is :open {
-        @saved.book.sales[at].stage is :canceled and has_settled_since(old @saved.book, @saved.book)
+        @saved.book.sales[at].stage is :canceled
+          and has_sent_newly_owed(old @saved.book, @saved.book)
       }
     }
   }
@@ -276,7 +294,7 @@ pub fn Till.shut_down(edit self) -> Bool {
     result == @saved.book.sales.all(sale => sale.recovery() is none)
   }
 
-  if @saved.book.open_sale() is some(at) { @cancel(at, earlier: @saved.book.advices_owed(at)) }
+  if @saved.book.open_sale() is some(at) { @abandon_bill(at) }
   for at, sale in @saved.book.sales {
     if sale.is_in_doubt() { @show_sale(at, "in doubt until the next start") }
   }
@@ -292,7 +310,8 @@ fn Till.unpaused_sale(self) -> Size {
   at
 }
 
-fn Till.request_approval(edit self, at: Size, card: Card, amount: Amount) {
+// Adds a part to a sale, asks the processor to approve it and saves the answer.
+fn Till.request_approval(edit self, at: Size, card: Card, amount: Amount) -> Reference {
   proved require at < @saved.book.sales.size
   proved require not @is_paused or @saved.book.sales[at].kind() is :refund
   claim at < @saved.book.sales.size
@@ -317,79 +336,125 @@ fn Till.request_approval(edit self, at: Size, card: Card, amount: Amount) {
     :declined => @note(reference, :declined(part), "declined")
     else => @note(reference, :unanswered(part), "no answer")
   }
+
+  reference
 }
 
-fn Till.cancel(edit self, at: Size, earlier: [(Reference, Advice)] = []) {
-  proved require at < @saved.book.sales.size and @saved.book.sales[at].due > 0
+// Confirms the cards of a bill that has just been paid, and prints its receipt.
+fn Till.complete_bill(edit self, at: Size) {
+  proved require at < @saved.book.sales.size and @saved.book.sales[at].stage is :paid
   claim @saved.book.matches_except(old @saved.book, at)
   claim before Link.ask(_, request) {
-    request is :advise(reference, advice)
-      and reference.sale == at
-      and not earlier.has((reference, advice))
+    request is :advise(reference, :confirm) and reference.sale == at
+  }
+
+  claim succeeds or fails error.Error or fails io.Error
+  claim @saved.book.sales[at].total == (old @saved.book).sales[at].total
+  claim if succeeds { @saved.book.sales[at].stage is :printed }
+  claim if succeeds { owes_no_more(old @saved.book, @saved.book) }
+  claim if succeeds {
+    every reference: Reference {
+      if reference.sale == at and @saved.book.owes(reference, :confirm) {
+        was_sent(reference, :confirm)
+      }
+    }
+  }
+
+  @send_each(at, @saved.book.advices_for_holds(at, :confirm))
+  @print_receipt(at)
+}
+
+// Cancels the open bill, and reverses the cards that it was counting on.
+fn Till.abandon_bill(edit self, at: Size) {
+  proved require at < @saved.book.sales.size and @saved.book.sales[at].stage is :open
+  claim @saved.book.matches_except(old @saved.book, at)
+  claim before Link.ask(_, request) {
+    request is :advise(reference, :reverse) and reference.sale == at
   }
 
   claim if succeeds {
-    has_settled_except(@saved.book, at, earlier) and @saved.book.sales[at].stage is :canceled
+    @saved.book.sales[at].stage is :canceled and has_sent_newly_owed(old @saved.book, @saved.book)
   }
+
+  reversals = @saved.book.advices_for_holds(at, :reverse)
+  @cancel(at)
+  @send_each(at, reversals)
+}
+
+// Saves that a sale is canceled, unless it already is. The caller sends the reversals.
+fn Till.cancel(edit self, at: Size) {
+  proved require at < @saved.book.sales.size and @saved.book.sales[at].due > 0
+  claim @saved.book.matches_except(old @saved.book, at)
+  claim Link.ask never called
+  claim if succeeds { @saved.book.sales[at].stage is :canceled }
 
   if @saved.book.sales[at].stage is :open {
     @saved.record(:stepped(at, :abandoned))
     @show_sale(at, "canceled")
   }
-
-  @settle(at, earlier)
 }
 
-// Sends what the processor is owed for a sale, and prints what the customer is owed. A receipt
-// comes out even if the processor is silent, since a sale is final once its last approval is saved.
-// The `earlier` advices are left to the retries, so that a line doesn't wait for each of them
-// again.
-fn Till.settle(edit self, at: Size, earlier: [(Reference, Advice)] = []) {
+// Sends all that the processor is owed for a sale, however often it has been sent before, and
+// prints any receipt that the customer is owed.
+fn Till.settle(edit self, at: Size) {
   claim @saved.book.matches_except(old @saved.book, at)
-  claim before Link.ask(_, request) {
-    request is :advise(reference, advice)
-      and reference.sale == at
-      and not earlier.has((reference, advice))
-  }
-
+  claim before Link.ask(_, request) { request is :advise(reference, _) and reference.sale == at }
   claim succeeds or fails error.Error or fails io.Error
   claim @saved.book.sales.get(at)?.total == (old @saved.book).sales.get(at)?.total
-  claim if succeeds { has_settled_except(@saved.book, at, earlier) }
+  claim if succeeds { has_settled(@saved.book, at) }
   claim if succeeds {
     was = (old @saved.book).sales[at].stage
     @saved.book.sales[at].stage == if was.is_paid { :printed } else { was }
   }
 
-  skipped = Set.of(earlier)
-  owed = @saved.book.advices_owed(at)
-  prove every item in owed {
-    owed.has((item.0, item.1)) and @saved.book.owes(item.0, item.1)
+  @send_each(at, @saved.book.advices_owed(at))
+  if @saved.book.sales[at].stage is :paid | :printing { @print_receipt(at) }
+}
+
+// Sends these advices of one sale, once each. Any that isn't acknowledged is left to the retries.
+fn Till.send_each(edit self, at: Size, advices: [(Reference, Advice)]) {
+  proved require at < @saved.book.sales.size and names_each_once(advices)
+  proved require every reference: Reference {
+    every advice: Advice {
+      if advices.has((reference, advice)) {
+        reference.sale == at and @saved.book.owes(reference, advice)
+      }
+    }
   }
 
-  for turn, (reference, advice) in owed {
-    invariant every later in turn..owed.size { @saved.book.owes(owed[later].0, owed[later].1) }
+  claim @saved.book.matches_except(old @saved.book, at)
+  claim before Link.ask(_, request) {
+    request is :advise(reference, advice) and advices.has((reference, advice))
+  }
+
+  claim succeeds or fails error.Error or fails io.Error
+  claim @saved.book.sales[at].stage == (old @saved.book).sales[at].stage
+  claim @saved.book.sales[at].total == (old @saved.book).sales[at].total
+  claim if succeeds { owes_no_more(old @saved.book, @saved.book) }
+  claim if succeeds {
+    every item in advices { was_sent(item.0, item.1) }
+  }
+
+  prove every item in advices {
+    advices.has((item.0, item.1)) and item.0.sale == at and @saved.book.owes(item.0, item.1)
+  }
+
+  for turn, (reference, advice) in advices {
+    invariant every later in turn..advices.size {
+      @saved.book.owes(advices[later].0, advices[later].1)
+    }
+
     invariant @saved.book.matches_except(old @saved.book, at)
     invariant @saved.book.sales[at].stage == (old @saved.book).sales[at].stage
     invariant @saved.book.sales[at].total == (old @saved.book).sales[at].total
-    invariant every done in 0..turn {
-      was_sent(owed[done].0, owed[done].1) or earlier.has(owed[done])
-    }
-
-    invariant every other: Reference {
-      every kind: Advice {
-        if @saved.book.owes(other, kind) { (old @saved.book).owes(other, kind) }
-      }
-    }
-
+    invariant every done in 0..turn { was_sent(advices[done].0, advices[done].1) }
+    invariant owes_no_more(old @saved.book, @saved.book)
     invariant uses_new_references(old @saved.book, @saved.book) and has_lost_no_save()
 
-    if skipped.has((reference, advice)) { continue }
     if not @advise(reference, advice) {
       @show_part(reference, "in doubt, will {advice.name} it again")
     }
   }
-
-  if @saved.book.sales[at].stage is :paid | :printing { @print_receipt(at) }
 }
 
 // Returns whether the processor acknowledged it.
@@ -460,6 +525,8 @@ fn Till.ask(edit self, request: Request) -> Answer? {
   @link.ask(request)
 }
 
+// A receipt comes out even if the processor is silent, since a sale is final once it's saved as
+// paid.
 fn Till.print_receipt(edit self, at: Size) {
   claim @saved.book.matches_except(old @saved.book, at)
   claim @saved.book.sales[at].parts == (old @saved.book).sales[at].parts
