@@ -4,11 +4,11 @@ import exec
 import io
 import ./book { Stage }
 import ./cashier
-import ./closing
 import ./history
 import ./link { Link }
 import ./processor
 import ./receipt
+import ./report
 import ./rules
 import ./saved_book { SavedBook }
 import ./till { Till }
@@ -95,8 +95,8 @@ claim before SavedBook.record(saved, event) {
 // the whole report has been written. The reversal of its holds comes in between.
 claim before Till.reverse_holds(core, holds) {
   rules.has_reported(core.saved.book)
-    and last closing.report(_, ours, theirs) returned _
-    and holds == closing.forgotten_holds(ours, theirs)
+    and last report.render(reported) returned _
+    and holds == reported.forgotten_holds()
 }
 
 claim before SavedBook.record(saved, event) {

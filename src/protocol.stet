@@ -33,7 +33,7 @@ pub spec fn Request.asks_for(self) -> Reference? {
 
 pub type Answer = approved | declined | acknowledged | statement(Statement)
 
-// Payments and refund parts that have gone through, or still may.
+// The processor's list of payments and refund parts that have gone through, or still may.
 pub type Statement = Map<Reference, Charge>
 pub type Charge = held(SignedAmount) | taken(Amount) | refunded(Amount)
 

@@ -9,6 +9,7 @@ import ./link { Link }
 import ./money { Amount }
 import ./protocol { Advice, Draw, Request }
 import ./receipt
+import ./report
 import ./sale { Part, Step }
 import ./saved_book { SavedBook }
 
@@ -128,26 +129,23 @@ pub spec fn is_receipt_for(text: [u8], book: Book, at: Size) -> Bool {
 
 // Whether the latest output compares this book with what the processor has just said of its day.
 pub spec fn has_reported(book: Book) -> Bool {
-  last closing.report(day, ours, theirs) returned report
-    and day == book.day
+  last report.render(reported) returned rendered
+    and reported.day == book.day
     and last io.write_stdout(text) returned _
-    and text == report.bytes
-    and last closing.expected_statement(source) returned expected
-    and identical(source, book)
-    and identical(expected, ours)
-    and last Link.ask(_, request) returned some(:statement(heard))
+    and text == rendered.bytes
+    and last closing.compare(compared_book, compared_statement) returned comparison
+    and identical(comparison, reported)
+    and identical(compared_book, book)
+    and last Link.ask(_, request) returned some(:statement(statement))
     and request == :reconcile(book.day)
-    and last closing.select(judge, answer) returned selected
-    and identical(judge, book)
-    and identical(answer, heard)
-    and identical(selected, theirs)
+    and identical(compared_statement, statement)
 }
 
 // Whether the latest report says "till has nothing, processor holds" of this payment.
 pub spec fn is_listed_as_forgotten(reference: Reference) -> Bool {
-  last closing.report(_, ours, theirs) returned _
-    and not ours.has(reference)
-    and theirs.get(reference) is some(:held(_))
+  last report.render(reported) returned _
+    and not reported.till.has(reference)
+    and reported.processor.get(reference) is some(:held(_))
 }
 
 pub spec fn was_reversed(reference: Reference) -> Bool {
@@ -155,14 +153,14 @@ pub spec fn was_reversed(reference: Reference) -> Bool {
 }
 
 pub spec fn has_reversed_forgotten_holds() -> Bool {
-  last closing.report(_, ours, theirs) returned _ and every reference, charge in theirs {
-    if charge is :held(_) and not ours.has(reference) { was_reversed(reference) }
+  last report.render(reported) returned _ and every reference, charge in reported.processor {
+    if charge is :held(_) and not reported.till.has(reference) { was_reversed(reference) }
   }
 }
 
 // Whether each hold that the processor last told of is reversed, unless this book has its payment.
 pub spec fn leaves_no_stray_hold(book: Book) -> Bool {
-  last closing.select(_, heard) returned _ and every reference, charge in heard {
+  last closing.compare(_, statement) returned _ and every reference, charge in statement {
     if charge is :held(_) and book.has_nothing_for(reference) { was_reversed(reference) }
   }
 }

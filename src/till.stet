@@ -15,6 +15,7 @@ import ./protocol { Advice, Answer, Draw, Request }
 import ./receipt
 import ./refund { Terms }
 import ./refusal { Refusal }
+import ./report
 import ./rules {
   has_lost_no_save, has_sent_newly_owed, has_settled, is_new, is_receipt_for, is_repeat,
   is_saved_first, owes_no_more, uses_new_references, was_reversed, was_sent,

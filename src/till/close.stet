@@ -9,7 +9,7 @@ pub fn Till.close_day(edit self) -> Bool {
   }
 
   claim if succeeds {
-    last closing.report(_, ours, theirs) returned _ and result == (ours == theirs)
+    last report.render(reported) returned _ and result == (reported.till == reported.processor)
   }
 
   for at in 0..@saved.book.sales.size {
@@ -22,16 +22,15 @@ pub fn Till.close_day(edit self) -> Bool {
   @saved.book.check_finished()
 
   day = @saved.book.day
-  some(:statement(heard)) = @ask(:reconcile(day)) else fail Refusal.no_statement
-  ours = closing.expected_statement(@saved.book)
-  theirs = closing.select(@saved.book, heard)
+  some(:statement(statement)) = @ask(:reconcile(day)) else fail Refusal.no_statement
+  comparison = closing.compare(@saved.book, statement)
 
   // The report comes first, so that a power cut can't close the day with its differences unseen.
-  io.write_stdout(closing.report(day, ours, theirs))
-  @reverse_holds(closing.forgotten_holds(ours, theirs))
+  io.write_stdout(report.render(comparison))
+  @reverse_holds(comparison.forgotten_holds())
   @saved.record(:closed)
   show("day {day} closed")
-  ours == theirs
+  comparison.agrees()
 }
 
 // Sends one reversal for each hold, and fails unless all are acknowledged. Nothing is saved, since
