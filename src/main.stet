@@ -105,12 +105,8 @@ claim before SavedBook.record(saved, event) {
   }
 }
 
-// Nor does it close on a hold that the till has nothing for, until its reversal is acknowledged.
-claim before SavedBook.record(_, event) {
-  if event is :closed { rules.has_reversed_forgotten_holds() }
-}
-
-// That goes for a hold of any day, whatever the report says.
+// Nor does it close on a hold of any day that the till has nothing for, until its reversal is
+// acknowledged. This goes by the processor's own statement, whatever the report says.
 claim before SavedBook.record(saved, event) {
   if event is :closed { rules.leaves_no_stray_hold(saved.book) }
 }

@@ -152,12 +152,6 @@ pub spec fn was_reversed(reference: Reference) -> Bool {
   any Link.ask(_, request) returned some(:acknowledged) { request == :advise(reference, :reverse) }
 }
 
-pub spec fn has_reversed_forgotten_holds() -> Bool {
-  last report.render(reported) returned _ and every reference, charge in reported.processor {
-    if charge is :held(_) and not reported.till.has(reference) { was_reversed(reference) }
-  }
-}
-
 // Whether each hold that the processor last told of is reversed, unless this book has its payment.
 pub spec fn leaves_no_stray_hold(book: Book) -> Bool {
   last closing.compare(_, statement) returned _ and every reference, charge in statement {
