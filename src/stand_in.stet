@@ -1,10 +1,9 @@
-// The stand-in processor's accounts. A few card names make it misbehave, as README.md lists.
+// The stand-in processor's accounts.
+import ./behavior { Behavior, Response }
 import ./card { Card }
 import ./ids { Reference }
 import ./money { Amount, Money }
-import ./protocol { Advice, Answer, Charge, Draw, Request, Statement }
-
-const stubborn_reversals = 3
+import ./protocol { Advice, Charge, Draw, Request, Statement }
 
 type Standing = held | taken | released
 
@@ -14,7 +13,16 @@ data Payment {
   amount: Amount,
   drawn_on: Reference?,  // For a refund, the payment that it gives back.
   standing: Standing = :held,
-  reversals_to_ignore: Size = 0,
+  reversals_to_ignore: Size,
+}
+
+fn Payment.new(
+  card: Card,
+  amount: Amount,
+  behavior: Behavior,
+  drawn_on: Reference? = none,
+) -> Payment {
+  Payment { card, amount, drawn_on, reversals_to_ignore: behavior.ignored_reversals }
 }
 
 // For each payment, the total of its held and confirmed refunds.
@@ -81,8 +89,6 @@ spec fn cents_counted(refunded: Refunded, payment: Reference) -> Int {
   refunded.get(payment)?.units else 0
 }
 
-pub type Response = at_once(Answer) | late(Answer) | silence
-
 pub fn Accounts.new() -> Accounts { Accounts { days: Map(), refunded: Map(), holds: Set() } }
 
 fn Payment.charge(self) -> Charge? {
@@ -139,16 +145,9 @@ pub fn Accounts.handle(edit self, request: Request) -> Response {
   }
 
   match request {
-    :authorize(reference, card, amount) => {
-      edit day = @days.get_or_insert(reference.day, Day {})
-      payment = Payment { card, amount, drawn_on: none }
-      day.screen(reference, card) else day.hold(reference, payment, card, edit @holds)
-    }
+    :authorize(reference, card, amount) => @authorize(reference, card, amount)
     :refund(reference, draw) => @refund(reference, draw)
-    :advise(reference, advice) => {
-      edit day = @days.get_or_insert(reference.day, Day {})
-      day.take_advice(reference, advice, edit @refunded, edit @holds)
-    }
+    :advise(reference, advice) => @take_advice(reference, advice)
     :statement(day) => :at_once(:statement(@statement(day)))
     :reconcile(day) => :at_once(:statement(@statement_with_holds(day)))
   }
@@ -170,17 +169,28 @@ fn Accounts.statement_with_holds(self, day: Size) -> Statement {
   statement
 }
 
+fn Accounts.authorize(edit self, reference: Reference, card: Card, amount: Amount) -> Response {
+  behavior = Behavior.when_paying(card)
+  edit day = @days.get_or_insert(reference.day, Day {})
+  if day.screen(reference, behavior) is some(response) { return response }
+
+  day.add(reference, Payment(card, amount, behavior))
+  @holds.add(reference)
+  behavior.response
+}
+
 fn Accounts.refund(edit self, reference: Reference, draw: Draw) -> Response {
-  namesake = draw.card.strip_prefix("refund-") else ""
+  behavior = Behavior.when_refunded(draw.card)
   left = @left_to_refund(draw.payment)
   is_payer = @days.get(draw.payment.day)?.payments.get(draw.payment)?.card == draw.card
   edit day = @days.get_or_insert(reference.day, Day {})
-  if day.screen(reference, namesake) is some(response) { return response }
+  if day.screen(reference, behavior) is some(response) { return response }
   if not is_payer or draw.amount > left { return :at_once(:declined) }
 
+  part = Payment(draw.card, draw.amount, behavior, drawn_on: draw.payment)
+  day.add(reference, part)
+  @holds.add(reference)
   @refunded.get_or_insert(draw.payment, 0) += draw.amount
-  part = Payment { card: draw.card, amount: draw.amount, drawn_on: draw.payment }
-  response = day.hold(reference, part, namesake, edit @holds)
 
   // The new part is all that has changed.
   prove every other: Reference {
@@ -191,7 +201,34 @@ fn Accounts.refund(edit self, reference: Reference, draw: Draw) -> Response {
     cents_refunded(@days, source) == cents_refunded(old @days, source) + part.cents_refunded(source)
   }
 
-  response
+  behavior.response
+}
+
+// An advice is acknowledged even if it's a repeat, or there's nothing to act on.
+fn Accounts.take_advice(edit self, reference: Reference, advice: Advice) -> Response {
+  claim every source: Reference {
+    cents_refunded(@days, source) <= cents_refunded(old @days, source)
+  }
+
+  edit day = @days.get_or_insert(reference.day, Day {})
+  day.used.add(reference)
+  edit payment = day.payments.get(reference) else return :at_once(:acknowledged)
+  if payment.standing is not :held { return :at_once(:acknowledged) }
+
+  match advice {
+    :confirm => payment.standing = :taken
+    :reverse if payment.reversals_to_ignore > 0 => {
+      payment.reversals_to_ignore -= 1
+      return :silence
+    }
+    :reverse => {
+      payment.standing = :released
+      if payment.drawn_on is some(source) { @refunded[source] -= payment.amount }
+    }
+  }
+
+  @holds.swap_remove(reference)
+  :at_once(:acknowledged)
 }
 
 fn Day.statement(self) -> Statement {
@@ -204,66 +241,20 @@ fn Day.statement(self) -> Statement {
 }
 
 // Returns the response to a request that gets no further, or none if it may be approved.
-fn Day.screen(edit self, reference: Reference, card: Str) -> Response? {
-  if card == "lost" { return :silence }
+fn Day.screen(edit self, reference: Reference, behavior: Behavior) -> Response? {
+  if not behavior.arrives { return behavior.response }
 
   // If a reversal has overtaken its request, nobody would ever release this hold.
-  is_used = @used.has(reference)
+  if @used.has(reference) { return :at_once(:declined) }
   @used.add(reference)
-  if is_used or card == "declined" { :at_once(:declined) } else { none }
+  if behavior.is_held { none } else { behavior.response }
 }
 
-fn Day.hold(
-  edit self,
-  reference: Reference,
-  payment: Payment,
-  acts_like: Str,
-  edit holds: Set<Reference>,
-) -> Response {
+fn Day.add(edit self, reference: Reference, payment: Payment) {
   proved require @used.has(reference) and not @payments.has(reference)
   claim every source: Reference {
     @cents_refunded(source) == (old self).cents_refunded(source) + payment.cents_refunded(source)
   }
 
-  reversals_to_ignore = if acts_like == "stubborn" { stubborn_reversals } else { 0 }
-  @payments[reference] = Payment { ..payment, reversals_to_ignore }
-  holds.add(reference)
-  match acts_like {
-    "silent" | "stubborn" => :silence
-    "late" => :late(:approved)
-    else => :at_once(:approved)
-  }
-}
-
-// An advice is acknowledged even if it's a repeat, or there's nothing to act on.
-fn Day.take_advice(
-  edit self,
-  reference: Reference,
-  advice: Advice,
-  edit refunded: Refunded,
-  edit holds: Set<Reference>,
-) -> Response {
-  claim every source: Reference {
-    @cents_refunded(source) <= (old self).cents_refunded(source)
-      and @cents_refunded(source) - (old self).cents_refunded(source)
-        == cents_counted(refunded, source) - cents_counted(old refunded, source)
-  }
-
-  @used.add(reference)
-  edit payment = @payments.get(reference) else return :at_once(:acknowledged)
-  match advice {
-    :confirm => if payment.standing is :held { payment.standing = :taken }
-    :reverse if payment.standing is not :held => {}
-    :reverse if payment.reversals_to_ignore > 0 => {
-      payment.reversals_to_ignore -= 1
-      return :silence
-    }
-    :reverse => {
-      payment.standing = :released
-      if payment.drawn_on is some(source) { refunded[source] -= payment.amount }
-    }
-  }
-
-  holds.swap_remove(reference)
-  :at_once(:acknowledged)
+  @payments[reference] = payment
 }
