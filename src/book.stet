@@ -85,8 +85,9 @@ spec fn refunds_fit_payments(closed_days: [List<Sale>], today: [Sale], drawn: Dr
   every payment: Reference {
     cents = drawn.on(payment).units
     cents
-        == closed_days.sum(sales => cents_refunded(sales, payment)) + cents_refunded(today, payment)
-      and cents <= cents_paid(closed_days, today, payment)
+        == closed_days.sum(sales => cents_drawn_by_refunds(sales, payment))
+          + cents_drawn_by_refunds(today, payment)
+      and cents <= cents_paid_on_any_day(closed_days, today, payment)
   }
 }
 
@@ -99,11 +100,11 @@ spec fn lists_pending_refunds(latest: Map<SaleId, Size>, sales: [Sale]) -> Bool 
   }
 }
 
-spec fn cents_refunded(sales: [Sale], payment: Reference) -> Int {
+spec fn cents_drawn_by_refunds(sales: [Sale], payment: Reference) -> Int {
   sales.sum(sale => if sale.stage is :canceled { 0 } else { cents_drawn(sale.draws(), payment) })
 }
 
-spec fn cents_paid(closed_days: [List<Sale>], today: [Sale], payment: Reference) -> Int {
+spec fn cents_paid_on_any_day(closed_days: [List<Sale>], today: [Sale], payment: Reference) -> Int {
   if payment.day == closed_days.size + 1 { return cents_paid_in(today, payment) }
   sales = closed_days.get(payment.day - 1) else return 0
   cents_paid_in(sales, payment)
@@ -275,7 +276,7 @@ fn Book.refund_for(self, terms: Terms) -> Sale {
   claim if succeeds {
     every payment: Reference {
       @drawn.on(payment).units + cents_drawn(result.draws(), payment)
-        <= cents_paid(@closed_days, @sales, payment)
+        <= cents_paid_on_any_day(@closed_days, @sales, payment)
     }
   }
 

@@ -41,7 +41,7 @@ spec fn cents_agreed(sales: [Sale], kind: Kind) -> Int {
   sales.sum(sale => if sale.kind() == kind { cents_confirmed(sale.parts) } else { 0 })
 }
 
-spec fn cents_paid(sales: [Sale], kind: Kind) -> Int {
+spec fn cents_of_paid_totals(sales: [Sale], kind: Kind) -> Int {
   sales.sum(sale => if sale.kind() == kind and sale.due == 0 { sale.total.units } else { 0 })
 }
 
@@ -51,8 +51,8 @@ fn till_side(book: Book) -> Side {
 
   // Once the day may close, that comes to the sum of its paid bills, less that of its refunds.
   claim if book.first_unfinished() is none {
-    cents_taken(result) == cents_paid(book.sales, :sale)
-      and cents_refunded(result) == cents_paid(book.sales, :refund)
+    cents_of_payments(result) == cents_of_paid_totals(book.sales, :sale)
+      and cents_of_refunds(result) == cents_of_paid_totals(book.sales, :refund)
   }
 
   var side: Side = Map()
@@ -61,8 +61,8 @@ fn till_side(book: Book) -> Side {
       side.get(key) == if key.sale < at { charge_in(book, key) } else { none }
     }
 
-    invariant cents_taken(side) == cents_agreed(book.sales[..at], :sale)
-    invariant cents_refunded(side) == cents_agreed(book.sales[..at], :refund)
+    invariant cents_of_payments(side) == cents_agreed(book.sales[..at], :sale)
+    invariant cents_of_refunds(side) == cents_agreed(book.sales[..at], :refund)
 
     for position, part in sale.parts {
       invariant every key: Reference {
@@ -70,11 +70,11 @@ fn till_side(book: Book) -> Side {
           == if (key.sale, key.part) < (at, position) { charge_in(book, key) } else { none }
       }
 
-      invariant cents_taken(side)
+      invariant cents_of_payments(side)
         == cents_agreed(book.sales[..at], :sale)
           + if sale.kind() is :sale { cents_confirmed(sale.parts[..position]) } else { 0 }
 
-      invariant cents_refunded(side)
+      invariant cents_of_refunds(side)
         == cents_agreed(book.sales[..at], :refund)
           + if sale.kind() is :refund { cents_confirmed(sale.parts[..position]) } else { 0 }
 
@@ -173,11 +173,11 @@ pub fn Comparison.forgotten_holds(self) -> Map<Reference, SignedAmount> {
   holds
 }
 
-pub spec fn cents_taken(side: Side) -> Int {
+pub spec fn cents_of_payments(side: Side) -> Int {
   side.values().sum(charge => if charge is :taken(amount) { amount.units } else { 0 })
 }
 
-pub spec fn cents_refunded(side: Side) -> Int {
+pub spec fn cents_of_refunds(side: Side) -> Int {
   side.values().sum(charge => if charge is :refunded(amount) { amount.units } else { 0 })
 }
 
@@ -191,9 +191,9 @@ fn Tally.add(edit self, amount: Amount) {
 
 // Returns the money that was taken, and the money that was refunded.
 pub fn tallies(side: Side) -> (Tally, Tally) {
-  claim result.0.cents == cents_taken(side)
+  claim result.0.cents == cents_of_payments(side)
   claim result.0.count == side.values().count(charge => charge is :taken(_))
-  claim result.1.cents == cents_refunded(side)
+  claim result.1.cents == cents_of_refunds(side)
   claim result.1.count == side.values().count(charge => charge is :refunded(_))
 
   var taken = Tally {}, refunded = Tally {}

@@ -1,5 +1,5 @@
 // Puts a close's comparison into words.
-import ./closing { Comparison, Side, cents_refunded, cents_taken, tallies }
+import ./closing { Comparison, Side, cents_of_refunds, cents_of_payments, tallies }
 import ./ids { Reference }
 import ./protocol { Charge }
 
@@ -36,8 +36,8 @@ fn difference_line(comparison: Comparison, reference: Reference) -> Text {
 }
 
 fn totals(side: Side) -> Text {
-  spec gross = cents_taken(side)
-  spec returned = cents_refunded(side)
+  spec gross = cents_of_payments(side)
+  spec returned = cents_of_refunds(side)
   spec payments = side.values().count(charge => charge is :taken(_))
   spec refunds = side.values().count(charge => charge is :refunded(_))
   spec takings = spelled(gross) + " in {payments.with_noun("payment")}"

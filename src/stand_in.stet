@@ -40,10 +40,10 @@ pub type Accounts { days: Map<Size, Day>, refunded: Refunded, holds: Set<Referen
 
   // No payment is refunded more than was taken in it, whatever the till has forgotten.
   claim every payment: Reference {
-    cents_refunded(@days, payment) == cents_counted(@refunded, payment)
+    cents_ever_refunded(@days, payment) == cents_counted(@refunded, payment)
   }
   claim every payment: Reference {
-    cents_counted(@refunded, payment) <= cents_taken(@days, payment)
+    cents_counted(@refunded, payment) <= cents_taken_in(@days, payment)
   }
 
   // A payment is only refunded to the card that made it.
@@ -68,19 +68,19 @@ spec fn refunds_go_to_payers(days: Map<Size, Day>) -> Bool {
   }
 }
 
-spec fn Payment.cents_refunded(self, payment: Reference) -> Int {
+spec fn Payment.cents_given_back(self, payment: Reference) -> Int {
   if @drawn_on == payment and @standing is not :released { @amount.units } else { 0 }
 }
 
-spec fn Day.cents_refunded(self, payment: Reference) -> Int {
-  @payments.values().sum(part => part.cents_refunded(payment))
+spec fn Day.cents_refunded_that_day(self, payment: Reference) -> Int {
+  @payments.values().sum(part => part.cents_given_back(payment))
 }
 
-spec fn cents_refunded(days: Map<Size, Day>, payment: Reference) -> Int {
-  days.values().sum(day => day.cents_refunded(payment))
+spec fn cents_ever_refunded(days: Map<Size, Day>, payment: Reference) -> Int {
+  days.values().sum(day => day.cents_refunded_that_day(payment))
 }
 
-spec fn cents_taken(days: Map<Size, Day>, reference: Reference) -> Int {
+spec fn cents_taken_in(days: Map<Size, Day>, reference: Reference) -> Int {
   payment = payment_in(days, reference) else return 0
   if payment.standing is :taken and payment.drawn_on is none { payment.amount.units } else { 0 }
 }
@@ -198,7 +198,8 @@ fn Accounts.refund(edit self, reference: Reference, draw: Draw) -> Response {
   }
 
   prove every source: Reference {
-    cents_refunded(@days, source) == cents_refunded(old @days, source) + part.cents_refunded(source)
+    cents_ever_refunded(@days, source)
+      == cents_ever_refunded(old @days, source) + part.cents_given_back(source)
   }
 
   behavior.response
@@ -207,7 +208,7 @@ fn Accounts.refund(edit self, reference: Reference, draw: Draw) -> Response {
 // An advice is acknowledged even if it's a repeat, or there's nothing to act on.
 fn Accounts.take_advice(edit self, reference: Reference, advice: Advice) -> Response {
   claim every source: Reference {
-    cents_refunded(@days, source) <= cents_refunded(old @days, source)
+    cents_ever_refunded(@days, source) <= cents_ever_refunded(old @days, source)
   }
 
   edit day = @days.get_or_insert(reference.day, Day {})
@@ -253,7 +254,8 @@ fn Day.screen(edit self, reference: Reference, behavior: Behavior) -> Response? 
 fn Day.add(edit self, reference: Reference, payment: Payment) {
   proved require @used.has(reference) and not @payments.has(reference)
   claim every source: Reference {
-    @cents_refunded(source) == (old self).cents_refunded(source) + payment.cents_refunded(source)
+    @cents_refunded_that_day(source)
+      == (old self).cents_refunded_that_day(source) + payment.cents_given_back(source)
   }
 
   @payments[reference] = payment
