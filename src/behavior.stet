@@ -5,18 +5,36 @@ import ./protocol { Answer }
 pub type Response = at_once(Answer) | late(Answer) | silence
 
 // What becomes of a good request for approval. One that doesn't arrive leaves its number unused.
-pub table Behavior | arrives: Bool | is_held: Bool | response: Response  | ignored_reversals: Size {
-  normal           | true          | true          | :at_once(:approved) | 0
-  declined         | true          | false         | :at_once(:declined) | 0
-  lost             | false         | false         | :silence            | 0
-  silent           | true          | true          | :silence            | 0
-  late             | true          | true          | :late(:approved)    | 0
-  stubborn         | true          | true          | :silence            | 3
+pub table Behavior | arrives: Bool | is_held: Bool | ignored_reversals: Size {
+  normal           | true          | true          | 0
+  declined         | true          | false         | 0
+  lost             | false         | false         | 0
+  silent           | true          | true          | 0
+  late             | true          | true          | 0
+  stubborn         | true          | true          | 3
 }
 
-pub fn Behavior.when_paying(card: Card) -> Behavior { Behavior.from_name(card) else :normal }
+// This isn't a column, since copying one for each request slows the stand-in's start.
+pub fn Behavior.response(self) -> Response {
+  match self {
+    :normal => :at_once(:approved)
+    :declined => :at_once(:declined)
+    :late => :late(:approved)
+    :lost | :silent | :stubborn => :silence
+  }
+}
+
+table named(name: Str) -> Behavior {
+  "declined" => :declined
+  "lost"     => :lost
+  "silent"   => :silent
+  "late"     => :late
+  "stubborn" => :stubborn
+  else       => :normal
+}
+
+pub fn Behavior.when_paying(card: Card) -> Behavior { named(card) }
 
 pub fn Behavior.when_refunded(card: Card) -> Behavior {
-  name = card.strip_prefix("refund-") else return :normal
-  Behavior.from_name(name) else :normal
+  named(card.strip_prefix("refund-") else return :normal)
 }

@@ -104,7 +104,7 @@ fn obey(edit till: Till, line: Str) -> LogLine? {
   } catch Refusal(refusal) {
     // The cards that follow may count on this line, so they mustn't pay the bill as it stands.
     till.pause()
-    return "{refusal}"
+    return refusal.text()
   }
 
   none

@@ -176,7 +176,7 @@ fn Accounts.authorize(edit self, reference: Reference, card: Card, amount: Amoun
 
   day.add(reference, Payment(card, amount, behavior))
   @holds.add(reference)
-  behavior.response
+  behavior.response()
 }
 
 fn Accounts.refund(edit self, reference: Reference, draw: Draw) -> Response {
@@ -187,8 +187,7 @@ fn Accounts.refund(edit self, reference: Reference, draw: Draw) -> Response {
   if day.screen(reference, behavior) is some(response) { return response }
   if not is_payer or draw.amount > left { return :at_once(:declined) }
 
-  part = Payment(draw.card, draw.amount, behavior, drawn_on: draw.payment)
-  day.add(reference, part)
+  day.add(reference, Payment(draw.card, draw.amount, behavior, drawn_on: draw.payment))
   @holds.add(reference)
   @refunded.get_or_insert(draw.payment, 0) += draw.amount
 
@@ -199,10 +198,11 @@ fn Accounts.refund(edit self, reference: Reference, draw: Draw) -> Response {
 
   prove every source: Reference {
     cents_ever_refunded(@days, source)
-      == cents_ever_refunded(old @days, source) + part.cents_given_back(source)
+      == cents_ever_refunded(old @days, source)
+        + if source == draw.payment { draw.amount.units } else { 0 }
   }
 
-  behavior.response
+  behavior.response()
 }
 
 // An advice is acknowledged even if it's a repeat, or there's nothing to act on.
@@ -212,8 +212,11 @@ fn Accounts.take_advice(edit self, reference: Reference, advice: Advice) -> Resp
   }
 
   edit day = @days.get_or_insert(reference.day, Day {})
-  day.used.add(reference)
-  edit payment = day.payments.get(reference) else return :at_once(:acknowledged)
+  edit payment = day.payments.get(reference) else {
+    day.used.add(reference)
+    return :at_once(:acknowledged)
+  }
+
   if payment.standing is not :held { return :at_once(:acknowledged) }
 
   match advice {
@@ -243,15 +246,15 @@ fn Day.statement(self) -> Statement {
 
 // Returns the response to a request that gets no further, or none if it may be approved.
 fn Day.screen(edit self, reference: Reference, behavior: Behavior) -> Response? {
-  if not behavior.arrives { return behavior.response }
+  if not behavior.arrives { return behavior.response() }
 
   // If a reversal has overtaken its request, nobody would ever release this hold.
   if @used.has(reference) { return :at_once(:declined) }
   @used.add(reference)
-  if behavior.is_held { none } else { behavior.response }
+  if behavior.is_held { none } else { behavior.response() }
 }
 
-fn Day.add(edit self, reference: Reference, payment: Payment) {
+fn Day.add(edit self, reference: Reference, take payment: Payment) {
   proved require @used.has(reference) and not @payments.has(reference)
   claim every source: Reference {
     @cents_refunded_that_day(source)
