@@ -176,6 +176,15 @@ fn Accounts.authorize(edit self, reference: Reference, card: Card, amount: Amoun
 
   day.add(reference, Payment(card, amount, behavior))
   @holds.add(reference)
+
+  // The new payment is all that has changed.
+  prove every other: Reference {
+    other == reference or payment_in(@days, other) == payment_in(old @days, other)
+  }
+
+  prove payment_in(old @days, reference) is none
+  prove payment_in(@days, reference) is some(added) and added.drawn_on is none
+
   behavior.response()
 }
 
@@ -212,6 +221,7 @@ fn Accounts.take_advice(edit self, reference: Reference, advice: Advice) -> Resp
   }
 
   edit day = @days.get_or_insert(reference.day, Day {})
+  spec was = day
   edit payment = day.payments.get(reference) else {
     day.used.add(reference)
     return :at_once(:acknowledged)
@@ -223,6 +233,10 @@ fn Accounts.take_advice(edit self, reference: Reference, advice: Advice) -> Resp
     :confirm => payment.standing = :taken
     :reverse if payment.reversals_to_ignore > 0 => {
       payment.reversals_to_ignore -= 1
+      prove every other: Reference {
+        payment_in(@days, other)?.standing == payment_in(old @days, other)?.standing
+      }
+
       return :silence
     }
     :reverse => {
@@ -230,6 +244,22 @@ fn Accounts.take_advice(edit self, reference: Reference, advice: Advice) -> Resp
       if payment.drawn_on is some(source) { @refunded[source] -= payment.amount }
     }
   }
+
+  prove every source: Reference {
+    day.cents_refunded_that_day(source) - was.cents_refunded_that_day(source)
+      == cents_counted(@refunded, source) - cents_counted(old @refunded, source)
+  }
+
+  prove every source: Reference {
+    cents_ever_refunded(@days, source) - cents_ever_refunded(old @days, source)
+      == cents_counted(@refunded, source) - cents_counted(old @refunded, source)
+  }
+
+  prove every other: Reference {
+    other == reference or payment_in(@days, other) == payment_in(old @days, other)
+  }
+
+  prove payment_in(@days, reference)?.standing != :held
 
   @holds.swap_remove(reference)
   :at_once(:acknowledged)

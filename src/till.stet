@@ -18,7 +18,7 @@ import ./refusal { Refusal }
 import ./report
 import ./rules {
   has_lost_no_save, has_sent_newly_owed, has_settled, is_new, is_receipt_for, is_repeat,
-  is_saved_first, owes_no_more, uses_new_references, was_reversed, was_sent,
+  is_saved_first, matches_answer, owes_no_more, uses_new_references, was_reversed, was_sent,
 }
 import ./sale { Sale, SaleStage, Step }
 import ./saved_book { SavedBook }
@@ -52,6 +52,9 @@ pub type Till {
   claim every method except [ask, pause, resume, reverse_holds] {
     has_lost_no_save() or fails error.Error
   }
+  claim every method {
+    before io.write_stdout { has_lost_no_save() }
+  }
   claim every method except [ask] {
     before Link.ask(_, request) {
       has_lost_no_save() and is_saved_first(request) and is_new(request, old @saved.book)
@@ -76,10 +79,30 @@ fn Till.request_approval(edit self, at: Size, card: Card, amount: Amount) -> Ref
     (request is :refund(_, _)) == ((old @saved.book).sales[at].kind() is :refund)
   }
 
+  // It only saves the request, and what the processor said to it.
+  claim before SavedBook.record(saved, event) {
+    event is :stepped(stepped, step)
+      and step is :requested(_, _) | :approved(_) | :declined(_) | :unanswered(_)
+      and matches_answer(saved.book.day, stepped, step)
+      and has_lost_no_save()
+  }
+
   // The request isn't left waiting: it's answered, or else it's to be reversed.
   claim if succeeds {
     @saved.book.sales[at].parts.last()?.stage is some(:approved | :declined | :reversing)
   }
+
+  // The new part is the only one that changes.
+  claim if succeeds {
+    was = (old @saved.book).sales[at].parts
+    result == @saved.book.reference(at, was.size)
+      and @saved.book.sales[at].parts.size == was.size + 1
+      and every position, earlier in was {
+        @saved.book.sales[at].parts[position].stage == earlier.stage
+      }
+  }
+
+  claim if succeeds { @saved.book.sales[at].stage is :open | :paid }
 
   part = @saved.book.sales[at].parts.size
   reference = @saved.book.reference(at, part)

@@ -104,6 +104,7 @@ fn Till.advise(edit self, reference: Reference, advice: Advice) -> Bool {
   require @saved.book.sales[reference.sale].advice_owed(reference.part) == advice
   proved require @saved.book.owes(reference, advice)
   claim was_sent(reference, advice)
+  claim before Link.ask(_, request) { request == :advise(reference, advice) }
   claim succeeds or fails error.Error or fails io.Error
   claim @saved.book.matches_except(old @saved.book, reference.sale)
   claim @saved.book.sales[reference.sale].stage == (old @saved.book).sales[reference.sale].stage

@@ -100,7 +100,7 @@ fn Till.unpaused_sale(self) -> Size {
 
 // Confirms the cards of a bill that has just been paid, and prints its receipt.
 fn Till.complete_bill(edit self, at: Size) {
-  proved require at < @saved.book.sales.size and @saved.book.sales[at].stage is :paid
+  require @saved.book.sales[at].stage is :paid
   claim @saved.book.matches_except(old @saved.book, at)
   claim before Link.ask(_, request) {
     request is :advise(reference, :confirm) and reference.sale == at
@@ -135,6 +135,21 @@ fn Till.abandon_bill(edit self, at: Size) {
   }
 
   reversals = @saved.book.advices_for_holds(at, :reverse)
+  prove every reference: Reference {
+    every advice: Advice {
+      if reversals.has((reference, advice)) {
+        advice is :reverse and reference.sale == at and not @saved.book.owes(reference, advice)
+      }
+    }
+  }
+
+  prove every item in reversals {
+    reversals.has((item.0, item.1))
+      and item.1 is :reverse
+      and item.0.sale == at
+      and not @saved.book.owes(item.0, item.1)
+  }
+
   @cancel(at)
   @send_each(at, reversals)
 }

@@ -28,6 +28,16 @@ pub fn Till.close_day(edit self) -> Bool {
   // The report comes first, so that a power cut can't close the day with its differences unseen.
   io.write_stdout(report.render(comparison))
   @reverse_holds(comparison.forgotten_holds())
+  prove every reference, charge in statement {
+    if charge is :held(_) and @saved.book.has_nothing_for(reference) {
+      comparison.processor.get(reference) == charge and not comparison.till.has(reference)
+    }
+  }
+
+  prove every reference, charge in statement {
+    if charge is :held(_) and @saved.book.has_nothing_for(reference) { was_reversed(reference) }
+  }
+
   @saved.record(:closed)
   show("day {day} closed")
   comparison.agrees()
