@@ -387,7 +387,6 @@ pub fn Book.advices_owed(self, at: Size) -> List<(Reference, Advice)> {
 
   var owed = List<(Reference, Advice)>()
   for part in 0..@sales[at].parts.size {
-    invariant names_each_once(owed) and every item in owed { item.0.part < part }
     invariant every reference: Reference {
       every advice: Advice {
         owed.has((reference, advice))

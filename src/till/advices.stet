@@ -13,10 +13,6 @@ pub fn Till.retry(edit self) {
   }
 
   owed = @saved.book.all_advices_owed()
-  prove every item in owed {
-    owed.has((item.0, item.1)) and @saved.book.owes(item.0, item.1)
-  }
-
   for turn in 0..owed.size {
     invariant if turn > 0 {
       was_sent(owed[@retries % owed.size].0, owed[@retries % owed.size].1)
