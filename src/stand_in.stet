@@ -220,6 +220,15 @@ fn Accounts.take_advice(edit self, reference: Reference, advice: Advice) -> Resp
     cents_ever_refunded(@days, source) <= cents_ever_refunded(old @days, source)
   }
 
+  // It adds no payment, and changes nobody's card or what a refund draws on.
+  claim every other: Reference {
+    if payment_in(@days, other) is some(kept) {
+      payment_in(old @days, other) is some(earlier)
+        and kept.card == earlier.card
+        and kept.drawn_on == earlier.drawn_on
+    }
+  }
+
   edit day = @days.get_or_insert(reference.day, Day {})
   spec was = day
   edit payment = day.payments.get(reference) else {

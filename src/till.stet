@@ -33,7 +33,8 @@ pub type Till {
     if old @is_paused { @is_paused }
   }
 
-  // Only a start, a retry and a close, with their helpers, send what was already owed.
+  // Only a start, a retry and a close send what was already owed. The other exceptions are private
+  // helpers, so what they send counts against their callers.
   claim every method except [
     recover,
     retry,

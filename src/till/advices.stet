@@ -1,4 +1,4 @@
-// Sends the confirmations and reversals that the book owes, and retries them.
+// Sends and retries the advices that the book owes, which are its confirmations and reversals.
 part of till
 
 // Sends unacknowledged advices again. It stops at the first silence, so that the cashier waits for

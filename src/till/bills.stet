@@ -55,10 +55,8 @@ pub fn Till.correct_total(edit self, total: Amount) {
   // The bill has the new total. If that pays it, its receipt is out and its confirmations are sent.
   claim if succeeds {
     @saved.book.sales.last()?.total == total
-      and if @saved.book.open_sale() is none {
-        has_sent_newly_owed(old @saved.book, @saved.book)
-          and @saved.book.sales.last()?.stage == :printed
-      }
+      and has_sent_newly_owed(old @saved.book, @saved.book)
+      and if @saved.book.open_sale() is none { @saved.book.sales.last()?.stage == :printed }
   }
 
   at = @unpaused_sale()
@@ -86,7 +84,7 @@ pub fn Till.abandon_sale(edit self) {
   }
 
   at = @open_sale()
-  @abandon_bill(at)
+  @cancel_and_reverse(at)
   @is_paused = false
 }
 
@@ -123,7 +121,7 @@ fn Till.complete_bill(edit self, at: Size) {
 }
 
 // Cancels the open bill, and reverses the cards that it was counting on.
-fn Till.abandon_bill(edit self, at: Size) {
+fn Till.cancel_and_reverse(edit self, at: Size) {
   proved require at < @saved.book.sales.size and @saved.book.sales[at].stage is :open
   claim @saved.book.matches_except(old @saved.book, at)
   claim before Link.ask(_, request) {

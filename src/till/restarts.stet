@@ -45,7 +45,7 @@ pub fn Till.shut_down(edit self) -> Bool {
     result == @saved.book.sales.all(sale => sale.recovery() is none)
   }
 
-  if @saved.book.open_sale() is some(at) { @abandon_bill(at) }
+  if @saved.book.open_sale() is some(at) { @cancel_and_reverse(at) }
   for at, sale in @saved.book.sales {
     if sale.is_in_doubt() { @show_sale(at, "in doubt until the next start") }
   }
