@@ -53,9 +53,10 @@ Rules 1 to 7 hold of refunds and their parts, as they do of bills and their paym
 - Days are numbered from 1, and end only with `close`, whatever the clock says.
 - The day stays open if the processor doesn't send its totals. A close asks for them by the call
   `reconcile`, whose answer is the day's `statement` with every other day's holds added.
-- Money that the processor still holds unconfirmed is listed as a difference, and isn't in its total.
-- The till "has nothing" for a payment that it saved as declined or reversed, too. Only a close
-  looks for holds on such payments, and the till's journal gains no lines for them.
+- Money that the processor still holds unconfirmed is listed as a difference, and isn't in its
+  total.
+- Only a close looks for holds that the till has nothing for, and the till's journal gains no lines
+  for them.
 
 **Processes and files**
 - One till runs in a folder at a time. It stops at once if it can't save or print, and a signal such

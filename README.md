@@ -1,17 +1,46 @@
 # till
 
-The core of a card terminal, for Linux. It syncs each stage of a made-up sale to a journal, and talks
-through pipes to a stand-in processor that it starts as a child. After a power cut, it decides
-whether to confirm each unfinished sale, cancel it or reprint its receipt.
+This program is a prototype of a card terminal, or *till*, for Linux. It takes made-up cards and
+moves no real money.
 
-Build it with `stet build`, which writes tmp/main.
+A till asks a card *processor* to approve each payment. If the power fails after it has asked and
+before it has heard the answer, it can't know whether the customer was charged. This till deals with
+that by saving each stage of a sale to a file, its *journal*, before it acts on it. When it starts
+again, it reads the journal, and either finishes or cancels each sale that was interrupted.
+
+## How a sale works
+A bill can be split across several cards, and each card's share is a *part*. When the processor
+approves a part, it puts a *hold* on the money, which is then set aside but not yet taken. Once the
+whole bill is approved, the till sends a *confirmation* for each part, which tells the processor to
+take the money, and it prints a receipt.
+
+If a request gets no answer, or the bill is canceled, the till sends a *reversal* instead. That
+tells the processor to release any hold that it has on that part. The till repeats both kinds of
+message until the processor acknowledges them, and until then the sale is *in doubt*. At the end of
+the day, a *close* compares the till's payments with the processor's, and lists any differences.
+
+The processor here is a *stand-in*, which the till starts by itself and talks to through pipes.
 
 ## Try it
-Split a bill, and lose power after the second card's request has gone unanswered:
+Build the program from the top of this project. A first build also prints lines about its progress.
 
-    printf 'sale 30\ncard ann 10\ncard silent\n' | tmp/main run data --cut-before unanswered
+    $ stet build
+    Built         tmp/main
+    Next          ship with `stet release`
+    build: passed.
 
-Start again, make a sale that goes well, and close the day:
+Start a bill in a new folder, `data`, and split it between two cards. The stand-in approves the card
+`silent` but never says so, and `--cut-before` acts out a power cut just as the till gives up on it.
+
+    $ printf 'sale 30\ncard ann 10\ncard silent\n' | tmp/main run data --cut-before unanswered
+    journal: till wasn't in data, so a new empty one was created there
+    sale 1-1: 30.00 due
+    journal: processor wasn't in data, so a new empty one was created there
+    1-1-1 ann 10.00: approved
+    sale 1-1: 20.00 due
+
+The number `1-1-1` means day 1, sale 1, part 1. Both cards now have money held. Start the till
+again, and it reverses both before it takes another sale and closes the day.
 
     $ printf 'sale 12.50\ncard bob\nclose\n' | tmp/main run data
     sale 1-1: left unfinished, decided to cancel
@@ -32,7 +61,23 @@ Start again, make a sale that goes well, and close the day:
     0 differences
     day 1 closed
 
-`1-2-1` is day 1, sale 2, card 1. `tmp/main journal data` lists every stage that was saved.
+The journal shows every stage that was saved.
+
+    $ tmp/main journal data
+    began      sale 1-1 30.00
+    requested  1-1-1 ann 10.00
+    approved   1-1-1 ann 10.00
+    requested  1-1-2 silent 20.00
+    abandoned  sale 1-1
+    reversed   1-1-1 ann 10.00
+    reversed   1-1-2 silent 20.00
+    began      sale 1-2 12.50
+    requested  1-2-1 bob 12.50
+    approved   1-2-1 bob 12.50
+    confirmed  1-2-1 bob 12.50
+    printing   sale 1-2
+    printed    sale 1-2
+    closed     day 1
 
 ## Running the till
 `run FOLDER` keeps the till's and the processor's journals in that folder, and reads these lines:
@@ -42,7 +87,7 @@ Start again, make a sale that goes well, and close the day:
 | `sale AMOUNT` | Opens a bill |
 | `card NAME [AMOUNT]` | Asks a card for that amount, or for all that's due |
 | `total AMOUNT` | Sets the open bill's total, up or down |
-| `resume` | Ends a pause, and prints what's due on the open bill |
+| `resume` | Lets the open bill go on after a refused line, and prints what's due |
 | `abandon` | Cancels the open bill |
 | `refund SALE [NAME] [AMOUNT]` | Gives money back to the cards that paid a sale, of any day |
 | `close` | Compares the day with the processor's, lists any differences, and starts the next day |
@@ -53,19 +98,15 @@ amount. Blank lines, and cards that are declined or unanswered, pause nothing. A
 newline is refused, unless it's blank, since it may have been cut short.
 
 A close lists the day's own differences, and then each hold of an earlier or a later day that the
-till has nothing for, by day, sale and part. Those count as differences too, but the totals are the
+till has nothing for, by day, sale and part. The till *has nothing* for a payment that its journal
+lacks, or has as declined or reversed. Those holds count as differences too, but the totals are the
 day's alone. After its report, it sends one reversal for each payment that it listed as `till has
 nothing, processor holds`. Unless all are acknowledged, the close is refused: sales can go on, and
 the next close tries again. Other differences are only listed.
 
 `--timeout 2s` sets how long to wait for the processor. `--cut-before STAGE` ends the till with exit
-code 137 as it's about to save that stage: try `approved`, `confirmed` and `printed` for the three
-decisions. Killing it works too.
-
-It exits with 0 if all went well; 1 if a line was refused, a sale or a refund is still in doubt or a
-close found differences; 2 for a wrong command line; and 3 if it couldn't use its journal, input or
-output. If the journal is missing, damaged, in use or not in a folder, the error names the folder
-and says why. `journal` exits with 3 in the same way, except that a closed pipe gives 141.
+code 137 as it's about to save that stage. Try `approved`, `confirmed` and `printed` to see the
+first three decisions below. Killing the till works too.
 
 | A restart finds | It decides to |
 |-|-|
@@ -73,6 +114,11 @@ and says why. `journal` exits with 3 in the same way, except that a closed pipe 
 | A paid bill that the processor hasn't acknowledged | **confirm** it, and print any receipt it lacks |
 | A confirmed bill whose receipt wasn't finished | **reprint** it, marked COPY if it may have come out |
 | A finished bill on which some card got no answer | **reverse** just that card |
+
+A run exits with 0 if all went well; 1 if a line was refused, a sale or a refund is still in doubt
+or a close found differences; 2 for a wrong command line; and 3 if it couldn't use its journal,
+input or output. If the journal is missing, damaged, in use or not in a folder, the error names the
+folder and says why. `journal` exits with 3 in the same way, except that a closed pipe gives 141.
 
 The stand-in approves every card but these:
 
@@ -83,7 +129,7 @@ The stand-in approves every card but these:
 | `silent` | It's approved, but no answer is sent |
 | `late` | It's approved, but the answer comes after the till has given up |
 | `stubborn` | As for `silent`, and the first three reversals are ignored |
-| `refund-declined`, `refund-lost` and so on | It pays normally, and acts like its namesake when it's refunded |
+| `refund-declined`, `refund-lost` and so on | It pays normally, and its refund is `declined`, `lost` and so on |
 
 ## Correcting a total
 If ann has paid 10.00 of 30.00, `total 45` prints:
@@ -141,112 +187,68 @@ or whose card isn't exactly the one that made it.
   keeps each such year in about 80 MB of memory so that its sales can be refunded.
 
 ## What's proved
-The rules on the whole program are at the end of src/main.stet. `stet prove --list-claims` has all.
-A refund is kept as a sale is, so the rules on requests, reversals, restarts, receipts and closing
-cover refunds and their parts too.
+The compiler proves these promises for every input, within the bounds that the next section gives.
 
-The *book* is the till's own record of its sales, which it rebuilds from its journal. A *part* is one
-card's share of a bill or a refund. A *hold* is money that's approved, but not yet taken or given
-back. A *statement* is one side's list of a day's payments and refunds.
+1. **The till never asks for a payment that it hasn't saved,** and it never asks for one twice.
+2. **The till only takes money for a bill that's paid exactly.** It only confirms a card if the
+   bill's approved cards add up to its total. It never reverses one that its journal has as paying
+   such a bill.
+3. **The till doesn't forget a doubtful charge.** An unanswered request, and every part of a
+   canceled bill that may have been approved, is owed a reversal until the processor acknowledges
+   it.
+4. **A restart deals with every unfinished sale.** Afterward, each paid bill has its receipt, each
+   other bill is canceled, and each confirmation or reversal that's still owed has been sent.
+5. **Only a paid bill gets a receipt,** and any second receipt for it is marked COPY.
+6. **A refund only goes to cards that paid that sale.** In the till's journal, a payment's refunds,
+   leaving out canceled ones, never add up to more than it paid.
+7. **A day can't close while a sale is open, in doubt or owed a receipt.**
 
-**Requests and answers**
-- A request for approval is only sent after the journal has accepted it, with the same day, sale,
-  part, card and amount. It's sent once at most, and never by a later run.
-- Taking a card asks just that card, for the amount that was given, or else for all that's due.
-- Every refused line pauses any open bill, and no other line does. No card is asked to pay while
-  it's paused. Only a `resume` or an `abandon` line ends the pause.
-- A line with no newline saves and sends nothing. Telling whether it had one is only tested.
-- A payment is only saved as approved or declined when the processor has just said so about that
-  very payment. A reply to another call never counts.
-- It's only saved as confirmed or reversed when the processor has just acknowledged that message.
-  That doesn't prove that money moved: the stand-in acknowledges even a reversal that comes too late.
-- After a save fails, nothing more is saved or sent, and no receipt or report is printed.
+The promises about requests, reversals, restarts, receipts and closing cover refunds too. The finer
+points below are also proved, and `stet prove --list-claims` prints every claim.
 
-**Bills and reversals**
-- A bill counts as paid just when its approved cards add up to exactly its total. A confirmation is
-  only sent for a card that pays such a bill. No reversal is sent for a payment that counts toward
-  a paid bill in the book, of whatever day.
-- Giving up on a request marks it for reversal, and abandoning a bill marks every part that may have
-  been approved. Only its own acknowledgment ends a reversal.
-- After a card, an `abandon` or the end of the input, each confirmation and reversal that it newly
-  made owed has been sent. Each round of retries sends at least the one whose turn it is. "Sent"
-  means that the till tried to write it to the processor's pipe, or else couldn't start the
-  processor.
-- No line but `close` sends one that was already owed, and nor does the end of the input.
-- Once the stand-in's accounts have a payment as taken, or a refund part as confirmed, no reversal
-  or other request undoes it.
-- A run never counts as having gone well while a sale is unfinished.
+- **Answers.** A payment is only saved as approved, declined, confirmed or reversed when the
+  processor has just said so about that very payment. That doesn't prove that money moved, since the
+  stand-in acknowledges even a reversal that comes too late.
+- **Amounts.** A card is asked for the amount that was given, or else for all that's due. A refund
+  is for the amount that was given, or else for all that's left, and is given in full or canceled. A
+  correction changes no bill but the open one, asks no card, and can't go below what's been paid.
+- **Refused lines.** Every refused line pauses any open bill, and no other line does. No card is
+  asked to pay until `resume` or `abandon`. A refused `total`, or a line with no newline, saves and
+  sends nothing.
+- **Sending.** A card, a `total`, an `abandon` and the end of the input send each confirmation and
+  reversal that they newly make owed. Only a start, a close and the timed retries send one again.
+- **Saving.** A running till and a restart get the same sales from the same journal. After a save
+  fails, nothing more is saved or sent, and no receipt or report is printed.
+- **Closing.** A day only closes after its report has been printed. The report has each side's
+  totals, and names just the day's payments on which they disagree and other days' holds that the
+  till has nothing for. Each hold that the processor told of, and that the till has nothing for,
+  must also have had its reversal acknowledged.
+- **The stand-in.** Whatever it's sent, its accounts never undo a confirmed payment or refund,
+  refund a payment to another card, or refund more than was taken. So that holds even if you restore
+  the till's journal from a backup. Restoring the whole folder makes the stand-in forget too.
 
-**Corrections**
-- A correction changes no bill but the open one, and none during a pause. It asks no card for
-  approval.
-- It sets the total to the amount that was given, which can't be less than the approved cards have
-  paid, and keeps every card. If that pays the bill, its confirmations are sent and its receipt is
-  printed.
-- A refused `total` line saves and sends nothing.
-
-**Refunds**
-- A refund only goes to cards that paid that sale, and with NAME, only to that card. It's for the
-  amount that was given, or else for all that the book has left.
-- In the till's book, a payment's refunds over all days never add up to more than it paid, leaving
-  out those that were canceled.
-- In the stand-in's accounts, a payment's held and confirmed refunds never add up to more than was
-  taken in it, whatever it's sent. So that still holds if you restore just the till's journal from a
-  backup. Restoring the whole folder makes the stand-in forget its later refunds too.
-- In those accounts, a payment is only refunded to the card that made it, whatever the stand-in is
-  sent. So that holds even with another folder's till journal.
-- A refund ends either approved in full and with its receipt, or canceled. Either way, each
-  confirmation or reversal that it owes has been sent. It never asks to charge a card.
-- No refund begins while a bill is open, or while its sale or another refund of it is in doubt. One
-  that the book refuses saves and sends nothing.
-
-**Restarts**
-- A running till and a restart get the same book from the same journal. A record that makes no
-  sense stops the start.
-- A restart decides about each unfinished sale by the first row that fits in the table "A restart
-  finds". Once it has carried that out, every paid bill has its receipt, every other is canceled,
-  and each confirmation or reversal that's still owed has been sent.
-
-**Receipts**
-- Only a paid bill gets a receipt, which has its own number, a line for each card that paid it, and
-  a line for its total. That those lines show the right amounts is only tested.
-- A receipt only counts as printed once all of it has been written.
-- A receipt is marked COPY just when its printing had begun before, so no bill gets two unmarked.
-
-**Closing**
-- The day can't close while a sale is open, in doubt or owed a receipt. Nor can it close until the
-  report has been printed that compares the two sides' statements of that day.
-- The till's statement is exactly its confirmed payments and refund parts, which add up to its paid
-  bills and its given refunds. Each side's printed totals, counts and net are those of the money
-  that its statement has as taken and as refunded.
-- The stand-in's accounts answer a close with all that's charged on that day, and every hold of any
-  day. Of other days, the close keeps just the holds that the till has nothing for. The report has
-  an entry that names each payment on which that and the till's statement disagree, and no other.
-- The day can't close until the processor has acknowledged a reversal of each hold in its answer
-  that the till has nothing for, of whatever day. A close sends one for each, even if another goes
-  unanswered. Apart from those, the till only sends the confirmations and reversals that its book
-  owes.
-
-## Where the proofs stop
-These are only tested:
-- **The disk.** The proofs are about one run. What they say across runs relies on each record that
-  the journal accepted reaching the replay, in order, and on one till using a folder at a time. A
-  journal that loses its end, however many records that is, looks like a torn write. The till can
-  then forget a payment, which the close lists, or print a second receipt that isn't marked COPY.
-- **Progress.** "After" and "once" above mean that the step ended without a failure or a panic. That
-  a valid line is accepted, and that a round of retries comes every 5 seconds, is tested. The proofs
-  also assume that replaying an event doesn't panic.
-- **A refund's details.** Drawing on the latest payment first, and which reason a refusal gives.
-- **The other end.** The pipes, the splitting of replies into lines, and the rest of the stand-in.
-- **The cashier's side.** That the till acts on the command, sale, card and amount that were typed,
-  and so that a new bill has the total that was typed. "Given" above means after the line is read.
-- **What's shown.** The progress lines, which reason a refused `total` gives, the padding of a
-  receipt, the wording and amounts of a difference's line, the order of a close's differences and
-  reversals, `journal` and the exit codes.
+## What's only tested
+- **The disk.** The proofs are about one run. What they say across runs relies on each saved record
+  being read back, in order, and on one till using a folder at a time. A journal that loses its end,
+  however many records that is, looks like a torn write. The till can then forget a payment, which
+  the close lists, or print a second receipt that isn't marked COPY.
+- **Progress.** What's promised after a step holds if that step ends without a failure or a panic,
+  and the proofs assume that replaying the journal doesn't panic. It's only tested that a valid line
+  is accepted, and that retries come every 5 seconds.
+- **The other end.** "Sent" means that the till tried to write to the processor's pipe, or else
+  couldn't start the processor. The pipes and the rest of the stand-in are only tested.
+- **The cashier's side.** "Given" means after the line is read. It's only tested that the till acts
+  on the command, sale, card and amount that were typed.
+- **Other details.** Tests alone cover the amounts and padding on a receipt, the wording, amounts
+  and order of a close's differences, and drawing a refund on the latest payment first. The same
+  goes for the progress lines, the reason that a refusal gives, `journal` and the exit codes.
 
 The tests compare receipts with charges, and the requests that the processor heard with those that
-the till saved, under simulated kills, power cuts and disk faults. They check that no reversal
-was heard for a card that paid. They also try a processor whose replies are wrong, misnumbered or
-garbled, journals restored from backups, and input that's cut off at each byte. Refunds and
-corrections are compared with plain models too. The scripts use real kills, locks, a damaged journal
-and a folder from before there were refunds.
+the till saved, under simulated kills, power cuts and disk faults. They also try wrong and garbled
+replies, journals restored from backups, and input that's cut off at each byte. Refunds and
+corrections are compared with plain models. The scripts use real kills, locks, a damaged journal and
+a folder from before there were refunds.
+
+To check everything, run `stet prove --thorough` and then `stet test --thorough --scripts`. The
+claims about the whole program are at the end of src/main.stet. Its tests are in src/tests/, in a
+file for each subject, and the scripts are in test/.
